@@ -1,0 +1,63 @@
+fn read(text: Str) -> Text {
+  amount = Amount.parse(text) else return "refused"
+  "{amount.value.mixed_number()}|{amount.unit.plural}"
+}
+
+test "numbers are read exactly" {
+  expect read("3") == "3|"
+  expect read("500g") == "500|g"
+  expect read("0.1 kg") == "1/10|kg"
+  expect read(".25 l") == "1/4|l"
+  expect read("1/3 cup") == "1/3|cups"
+  expect read("1 1/2 tsp") == "1 1/2|tsp"
+  expect read("1½ tsp") == "1 1/2|tsp"
+  expect read("⅔ cup") == "2/3|cups"
+  expect read("١٢٫٥ رطل") == "12 1/2|رطل"
+  expect read("123456789012345678901234567890 g") == "123456789012345678901234567890|g"
+}
+
+test "a doubtful amount is refused, not guessed at" {
+  text = each(
+    "",
+    "to taste",
+    "-1 g",
+    "1,5 kg",
+    "1 500 g",
+    "2-3 kg",
+    "1/0 cup",
+    "1.",
+    "1.2.3",
+    "1 3/2",
+    "1.5/2",
+    "1e3",
+    "2 x 500 g",
+    "250 g, chopped",
+    "2² g",
+  )
+  expect read(text) == "refused"
+}
+
+fn unit(name: Str) -> Unit { Unit.named(unicode.words(name)) }
+
+test "a unit's spellings agree" {
+  expect unit("Kilos") == unit("kg")
+  expect unit("jar") == unit("Jars")
+  expect unit("large jar") == unit("Large jars")
+  expect unit("large jar").measure != unit("jar").measure
+  expect unit("T").measure != unit("t").measure
+}
+
+test "standard units have their exact sizes" {
+  sizes = ["g", "kg", "oz", "lb", "ml", "l", "tsp", "tbsp", "cup"].map(name => unit(name).size)
+  expected = ["1", "1000", "28.349523125", "453.59237", "1", "1000", "5", "15", "240"]
+  expect sizes == expected.filter_map(size => parse_number(size))
+  expect ["g", "kg", "oz", "lb"].all(name => unit(name).measure is :weight)
+  expect ["ml", "l", "tsp", "tbsp", "cup"].all(name => unit(name).measure is :volume)
+}
+
+test "a mixed number reads back as it was written" (top: u64, bottom: u8) {
+  value = Fraction.ratio(top, u64(bottom) + 1)
+  expect parse_number(value.mixed_number()) == value
+}
+
+test "no text makes the reader panic" (text: Text) { _ = Amount.parse(text) }
