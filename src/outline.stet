@@ -1,0 +1,48 @@
+// Works out which line of a file is indented under which. Blank lines and comments are dropped.
+import unicode
+import ./problem { Place }
+
+// `parent` is the position of an earlier line, or none at the margin.
+pub data Line { place: Place, text: Text, parent: Int?, has_children: Bool = false }
+
+// A line that the next one may be under or beside.
+type OpenLine { indent: Str, position: Int }
+
+pub fn read(file: Str, contents: Str) -> List<Line> {
+  var lines = List<Line>(), open = List<OpenLine>()
+  for index, raw in contents.lines() {
+    place = Place { file, line: index + 1 }
+    (indent, rest) = unicode.split_prefix_where(raw, c => c.is_space())
+    text = unicode.trim(without_comment(rest))
+    if text.is_empty() { continue }
+
+    // Indents are compared as text, so a tab is never taken for some number of spaces.
+    var lines_up = not open.is_empty() or indent.is_empty()
+    while open.last() is some(last) and not is_deeper(indent, last.indent) {
+      lines_up = last.indent == indent
+      _ = open.pop()
+    }
+
+    if not lines_up {
+      fail place.problem("this line's indentation doesn't match the lines above")
+    }
+
+    parent = open.last()?.position
+    if parent is some(position) { lines[position].has_children = true }
+    open.push(OpenLine { indent, position: lines.size })
+    lines.push(Line { place, text, parent })
+  }
+
+  lines
+}
+
+fn is_deeper(indent: Str, outer: Str) -> Bool {
+  indent.size > outer.size and indent.starts_with(outer)
+}
+
+// A comment starts at a # that begins a word. A line of the method, after >, is kept whole.
+fn without_comment(text: Str) -> Str {
+  if text.starts_with(">") { return text }
+  if text.starts_with("#") { return "" }
+  text.cut_text(" #").0.cut_text("\t#").0
+}

@@ -1,0 +1,18 @@
+import ./problem { Problem }
+
+fn parents(contents: Str) -> List<Int> { read("f", contents).map(line => line.parent else -1) }
+
+expect parents("") == []
+expect parents("a\n  b\n     c\n  d\ne\n\tf") == [-1, 0, 1, 0, -1, 4]
+expect read("f", "a\n  b\nc").map(line => line.has_children) == [true, false, false]
+
+test "comments and blank lines are dropped, and still counted" {
+  lines = read("f", "\u{feff}# top\r\n\r\na # one\r\n      # two\r\n  > use sieve #2\r\n  b\t#")
+  expect lines.map(line => "{line.place.line} {line.text}") == ["3 a", "5 > use sieve #2", "6 b"]
+}
+
+test "a line that lines up with nothing is refused" {
+  expect read("f", " a") fails Problem { place: Place { line: 1, .. }, .. }
+  expect read("f", "a\n    b\n  c") fails Problem { place: Place { line: 3, .. }, .. }
+  expect read("f", "a\n  b\n\tc") fails Problem { place: Place { line: 3, .. }, .. }
+}
