@@ -1,0 +1,194 @@
+// What the family's files say: recipes, conversions, the jars wanted and the stock on hand.
+import unicode
+import ./amount { Amount }
+import ./outline { Line }
+import ./problem { Place }
+
+// Two names mean the same thing if they have the same `key`.
+pub data Name { text: Text, key: Text }
+
+// A line such as "walnuts: 250 g".
+pub data Entry { place: Place, name: Name, amount: Amount }
+
+// A line such as "olive oil: 1 l = 920 g".
+pub data Conversion { place: Place, name: Name, left: Amount, right: Amount }
+
+// The amounts are for one batch.
+pub data Recipe {
+  place: Place,
+  name: Name,
+  makes: Amount,
+  ingredients: List<Entry>,
+  method: List<Text>,
+}
+
+pub type Book {
+  pub readonly recipes: Map<Text, Recipe> = Map(),  // by the name's key
+  pub readonly conversions: List<Conversion> = [],
+  pub readonly wanted: List<Entry> = [],
+  pub readonly stock: List<Entry> = [],
+}
+
+// A recipe whose lines are still being read.
+type Draft {
+  place: Place,
+  name: Name,
+  makes: Amount? = none,
+  ingredients: List<Entry> = [],
+  method: List<Text> = [],
+}
+
+// What a line allows under it. A recipe holds the position of its draft.
+type Section = recipe(Int) | conversions | want | stock | nothing
+
+// Takes each file's name and contents. Any file may hold any of the sections.
+pub fn Book.read(files: [(Text, Text)]) -> Book {
+  var book = Book {}, drafts = List<Draft>()
+  for (file, contents) in files {
+    var sections = List<Section>()  // One for each line.
+    for line in outline.read(file, contents) {
+      section = if line.parent is some(parent) {
+        book.read_line(line, sections[parent], edit drafts)
+      } else {
+        read_heading(line, edit drafts)
+      }
+
+      sections.push(section)
+    }
+  }
+
+  for draft in take drafts { book.add_recipe(draft) }
+
+  book
+}
+
+fn read_heading(line: Line, edit drafts: List<Draft>) -> Section {
+  heading = line.text.trim_suffix(":")
+  if after_keyword(heading, "recipe") is some(name) {
+    return start_recipe(line.place, read_name(line.place, name), edit drafts)
+  }
+
+  match heading.trim().lower_ascii() {
+    "conversions" => :conversions
+    "want" => :want
+    "stock" => :stock
+    else => fail line.place.problem(
+      "expected `recipe NAME`, `conversions`, `want` or `stock`, with its lines indented under it"
+    )
+  }
+}
+
+fn start_recipe(place: Place, name: Name, edit drafts: List<Draft>) -> Section {
+  drafts.push(Draft { place, name })
+  :recipe(drafts.size - 1)
+}
+
+fn Book.read_line(edit self, line: Line, within: Section, edit drafts: List<Draft>) -> Section {
+  match within {
+    :recipe(position) => return read_recipe_line(line, position, edit drafts)
+    :conversions => @conversions.push(read_conversion(line))
+    :want => @wanted.push(read_entry(line))
+    :stock => @stock.push(read_entry(line))
+    :nothing => fail line.place.problem("nothing can be indented under the line above")
+  }
+
+  :nothing
+}
+
+fn read_recipe_line(line: Line, position: Int, edit drafts: List<Draft>) -> Section {
+  edit draft = drafts[position]
+  if line.text.strip_prefix(">") is some(instruction) {
+    draft.method.push(unicode.words(instruction).join(" "))
+  } else if after_keyword(line.text, "makes") is some(amount) {
+    if draft.makes is not none {
+      fail line.place.problem("{draft.name.text} already has a `makes` line")
+    }
+
+    draft.makes = read_positive_amount(line.place, amount)
+  } else {
+    ingredient = read_entry(line)
+    draft.ingredients.push(ingredient)
+    if line.has_children {
+      return start_recipe(line.place, ingredient.name, edit drafts)
+    }
+  }
+
+  :nothing
+}
+
+fn Book.add_recipe(edit self, take draft: Draft) {
+  Draft { place, name, makes: stated, ingredients, method } = take draft
+  if @recipes.get(name.key) is some(first) {
+    fail place.problem("{name.text} already has a recipe, at {first.place.text()}")
+  }
+
+  makes = stated else fail place.problem(
+    "the recipe for {name.text} needs a line such as `makes 4 jars` indented under it"
+  )
+  if ingredients.is_empty() {
+    fail place.problem("the recipe for {name.text} has no ingredients")
+  }
+
+  @recipes.put(name.key, Recipe { place, name, makes, ingredients, method })
+}
+
+// Returns the rest of `text` if its first word is `keyword`, with or without a colon.
+fn after_keyword(text: Str, keyword: Str) -> Str? {
+  (word, rest) = unicode.split_prefix_where(text, c => not c.is_space() and c != ':')
+  if word.equals_no_case_ascii(keyword) { unicode.trim(rest).trim_prefix(":") } else { none }
+}
+
+fn read_entry(line: Line) -> Entry {
+  place = line.place
+  (name, some(amount)) = line.text.cut(':')
+    else fail place.problem("expected a name, a colon and an amount, as in `walnuts: 250 g`")
+  Entry { place, name: read_name(place, name), amount: read_amount(place, amount) }
+}
+
+fn read_conversion(line: Line) -> Conversion {
+  place = line.place
+  expected = "expected a conversion such as `olive oil: 1 l = 920 g`"
+  (name, some(amounts)) = line.text.cut(':') else fail place.problem(expected)
+  (left, some(right)) = amounts.cut('=') else fail place.problem(expected)
+  Conversion {
+    place,
+    name: read_name(place, name),
+    left: read_positive_amount(place, left),
+    right: read_positive_amount(place, right),
+  }
+}
+
+fn read_name(place: Place, typed: Str) -> Name {
+  text = unicode.words(visible(typed)).join(" ")
+  starts_well =
+    text.char_list().first() is some(c) and (unicode.is_letter(c) or unicode.is_digit(c))
+
+  // A bullet would otherwise make "- pepper paste" a different thing from pepper paste.
+  if not starts_well or text.has(':') {
+    fail place.problem("expected a name that starts with a letter or a digit, and has no colon")
+  }
+
+  Name { text, key: unicode.name_key(text) }
+}
+
+fn read_amount(place: Place, text: Str) -> Amount {
+  Amount.parse(visible(text)) else fail place.problem(
+    "`{unicode.trim(text)}` isn't an amount such as 3, 250 g, 1.5 kg or 1 1/2 cups"
+  )
+}
+
+fn read_positive_amount(place: Place, text: Str) -> Amount {
+  amount = read_amount(place, text)
+  if amount.value.is_zero() { fail place.problem("this amount has to be more than zero") }
+  amount
+}
+
+// Drops invisible characters, such as the direction marks that editors put around Arabic.
+fn visible(text: Str) -> Text {
+  var shown = ""
+  for c in text.chars {
+    if not unicode.is_default_ignorable(c) { shown.push_char(c) }
+  }
+
+  shown
+}

@@ -1,0 +1,78 @@
+fn book_of(text: Str) -> Book { Book.read([("f", text)]) }
+
+fn show(amount: Amount) -> Text {
+  "{amount.value.mixed_number()} {amount.unit.singular}".trim()
+}
+
+fn show_all(entries: [Entry]) -> Text {
+  entries.map(entry => "{entry.name.key} {show(entry.amount)}").join(", ")
+}
+
+const nested = """
+  recipe Makdous
+    makes 4 jars
+    walnut filling: 600 g
+      walnuts: 250 g
+      pepper paste: 100 g
+        makes: 1/2 kg
+        red peppers: 3 kg
+      makes 400 g
+      > Chop: not too fine.
+    eggplants: 40
+    > Stuff them.
+  """
+
+test "an ingredient with lines under it is a recipe too" {
+  recipes = book_of(nested).recipes.values()
+  expect recipes.map(r => "{r.name.text} {show(r.makes)}: {show_all(r.ingredients)}") == [
+    "Makdous 4 jar: walnut filling 600 g, eggplants 40",
+    "walnut filling 400 g: walnuts 250 g, pepper paste 100 g",
+    "pepper paste 1/2 kg: red peppers 3 kg",
+  ]
+  expect recipes.map(recipe => recipe.method.join("|"))
+    == ["Stuff them.", "Chop: not too fine.", ""]
+}
+
+test "sections may repeat, in any file" {
+  book = Book.read([
+    ("a", "want\n  jam: 2 jars\nStock:\n  salt: 1 kg"),
+    ("b", "conversions\n  oil: 1 l = 920 g\nwant\n  jam: 0 jars"),
+  ])
+  expect show_all(book.wanted) == "jam 2 jar, jam 0 jar"
+  expect show_all(book.stock) == "salt 1 kg"
+  expect book.conversions.map(c => "{c.place.text()} {show(c.left)} = {show(c.right)}")
+    == ["b:2 1 l = 920 g"]
+}
+
+test "names match whatever their case, spacing and invisible marks" {
+  stock = book_of("stock\n Pâte  Rouge: 1\n pa\u{302}te\u{a0}rouge\u{200f} : \u{200f}2").stock
+  expect show_all(stock) == "pâte rouge 1, pâte rouge 2"
+}
+
+fn complaint(text: Str) -> Text {
+  _ = book_of(text) catch problem { return problem.text() }
+  "accepted"
+}
+
+test "a mistake is reported with its line" {
+  (text, start) = each(
+    ("jam: 2 jars", "f:1: expected `recipe NAME`"),
+    ("recipe", "f:1: expected a name that starts"),
+    ("recipe jam: 2 jars", "f:1: expected a name that starts"),
+    ("recipe jam\n figs: 1 kg", "f:1: the recipe for jam needs a line such as `makes"),
+    ("recipe jam\n makes 1", "f:1: the recipe for jam has no ingredients"),
+    ("recipe jam\n makes 0 jars", "f:2: this amount has to be more than zero"),
+    ("recipe jam\n makes 1\n makes 2", "f:3: jam already has a `makes` line"),
+    ("recipe jam\n makes 1\n 2 kg figs", "f:3: expected a name, a colon and an amount"),
+    ("recipe jam\n makes 1\n - figs: 2", "f:3: expected a name that starts"),
+    ("recipe jam\n makes 1\n figs: 1,5 kg", "f:3: `1,5 kg` isn't an amount"),
+    ("recipe jam\n makes 1\n figs: 2\n  sugar: 1", "f:3: the recipe for figs needs a line"),
+    ("recipe jam\n makes 1\n > Boil.\n  figs: 2", "f:4: nothing can be indented"),
+    ("recipe jam\n makes 1\n figs: 2\nrecipe JAM", "f:4: JAM already has a recipe, at f:1"),
+    ("stock\n figs: 2\n  sugar: 1", "f:3: nothing can be indented"),
+    ("conversions\n 1 l = 1 kg", "f:2: expected a conversion"),
+    ("conversions\n oil: 1 l", "f:2: expected a conversion"),
+    ("conversions\n oil: 1 l = 0 g", "f:2: this amount has to be more than zero"),
+  )
+  expect complaint(text).first_bytes(start.size) == start
+}
