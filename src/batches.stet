@@ -1,0 +1,94 @@
+// Decides how many batches to make and how much to buy. This module knows nothing of names or
+// units: a pool's amounts are numerators over one denominator, which the caller keeps. Batches are
+// whole, so that denominator serves for every answer too.
+import big { Nat }
+
+// `user` is the position of the pool whose recipe calls for this.
+pub data Use { user: Size, per_batch: Nat }
+
+pub type BatchSize = Nat where not it.is_zero()
+
+// All the demand for one thing. It has a batch size if it's made, and none if it's bought.
+pub data Pool { wanted: Nat, uses: List<Use>, stock: Nat, batch_size: BatchSize? }
+
+pub data Outcome { needed: Nat, batches: Nat, bought: Nat, left_over: Nat }
+
+spec fn demand(pool: Pool, earlier: [Outcome]) -> Int {
+  pool.wanted.value() + pool.uses.sum(use => taken_by(use, earlier))
+}
+
+spec fn taken_by(use: Use, earlier: [Outcome]) -> Int {
+  if earlier.get(use.user) is some(user) { user.batches.value() * use.per_batch.value() } else { 0 }
+}
+
+spec fn supply(pool: Pool, outcome: Outcome) -> Int {
+  made = if pool.batch_size is some(size) { outcome.batches.value() * size.value() } else { 0 }
+  pool.stock.value() + made + outcome.bought.value()
+}
+
+// What's in stock, made and bought is all either needed or left over.
+spec fn is_balanced(pool: Pool, outcome: Outcome) -> Bool {
+  supply(pool, outcome) == outcome.needed.value() + outcome.left_over.value()
+}
+
+// No batch could be left out, nothing that has a recipe is bought, and nothing bought is left over.
+spec fn is_thrifty(pool: Pool, outcome: Outcome) -> Bool {
+  if pool.batch_size is some(size) {
+    outcome.bought.value() == 0
+      and (outcome.batches.value() == 0 or outcome.left_over.value() < size.value())
+  } else {
+    outcome.batches.value() == 0 and (outcome.bought.value() == 0 or outcome.left_over.value() == 0)
+  }
+}
+
+// Each pool has to come after those that use it, so that all of its demand is known by its turn.
+pub fn settle_all(pools: [Pool]) -> List<Outcome> {
+  require every at, pool in pools {
+    every use in pool.uses { use.user < at }
+  }
+
+  claim result.size == pools.size
+  claim every at, pool in pools { result[at].needed.value() == demand(pool, result) }
+  claim every at, pool in pools {
+    is_balanced(pool, result[at]) and is_thrifty(pool, result[at])
+  }
+
+  // The family never runs short.
+  claim every at, pool in pools { supply(pool, result[at]) >= demand(pool, result) }
+
+  var outcomes = List<Outcome>()
+  for pool in pools { outcomes.push(settle(pool, add_up(pool, outcomes))) }
+
+  outcomes
+}
+
+fn add_up(pool: Pool, earlier: [Outcome]) -> Nat {
+  claim result.value() == demand(pool, earlier)
+
+  var total = pool.wanted
+  for use in pool.uses {
+    total = total.add(earlier[use.user].batches.mul(use.per_batch))
+  }
+
+  total
+}
+
+fn settle(pool: Pool, needed: Nat) -> Outcome {
+  claim result.needed == needed and is_balanced(pool, result) and is_thrifty(pool, result)
+
+  zero = Nat.zero()
+  if pool.stock.checked_sub(needed) is some(left_over) {
+    return Outcome { needed, batches: zero, bought: zero, left_over }
+  }
+
+  short = needed.checked_sub(pool.stock) else panic("the stock is less than what's needed")
+  size = pool.batch_size
+    else return Outcome { needed, batches: zero, bought: short, left_over: zero }
+  division = short.div_rem(size) else panic("a batch size isn't zero")
+  if division.remainder.is_zero() {
+    return Outcome { needed, batches: division.quotient, bought: zero, left_over: zero }
+  }
+
+  left_over = size.checked_sub(division.remainder) else panic("a remainder is less than a batch")
+  Outcome { needed, batches: division.quotient.add(Nat.from_u64(1)), bought: zero, left_over }
+}
