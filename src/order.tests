@@ -1,0 +1,32 @@
+// Each pair is a recipe's name and its ingredients.
+fn order_of(recipes: [(Str, Str)]) -> Text {
+  var text = ""
+  for (name, ingredients) in recipes {
+    text.add("recipe {name}\n makes 1\n")
+    for ingredient in ingredients.words() { text.add(" {ingredient}: 1\n") }
+  }
+
+  order = working_order(Book.read([("f", text)])) catch problem { return problem.text() }
+  order.map(recipe => recipe.name.text).join(" ")
+}
+
+expect order_of([]) == ""
+
+test "a shared preparation comes once, before all that use it" {
+  expect order_of([
+    ("makdous", "filling oil"),
+    ("filling", "walnuts paste"),
+    ("labneh", "paste"),
+    ("paste", "peppers"),
+  ]) == "paste filling makdous labneh"
+}
+
+test "unrelated recipes keep the order that they were written in" {
+  expect order_of([("b", "x"), ("c", "x"), ("a", "x")]) == "b c a"
+}
+
+test "a recipe that leads back to itself is refused" {
+  expect order_of([("laban", "milk laban")]) == "f:1: laban calls for itself: laban -> laban"
+  expect order_of([("a", "b"), ("b", "c"), ("c", "d"), ("d", "b")])
+    == "f:4: b calls for itself: b -> c -> d -> b"
+}
