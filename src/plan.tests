@@ -1,0 +1,75 @@
+fn plan_of(text: Str) -> Plan { Plan.of(Book.read([("f", text)])) }
+
+fn show(amount: Amount) -> Text {
+  "{amount.value.mixed_number()} {amount.unit.singular}".trim()
+}
+
+fn steps_of(text: Str) -> List<Text> {
+  plan_of(text).steps.map(step => {
+    ingredients = step.scaled.ingredients.map(entry => show(entry.amount)).join(", ")
+    "{step.batches} x {step.scaled.name.text} = {show(step.scaled.makes)} from {ingredients}"
+  })
+}
+
+// Each is the name and unit, and then what's needed, in stock, bought and left over.
+fn balances_of(text: Str) -> List<Text> {
+  plan_of(text).balances.map(b => {
+    figures = [b.needed, b.stock, b.bought, b.left_over].map(value => value.mixed_number())
+    "{b.name.text} ({b.unit.singular}) {figures.join(", ")}"
+  })
+}
+
+const season = """
+  recipe makdous
+    makes 4 jars
+    filling: 600 g
+      makes 400 g
+      walnuts: 250 g
+      paste: 100 g
+  recipe paste
+    makes 1/2 kg
+    peppers: 3 kg
+  conversions
+    paste: 1 jar = 300 g
+  want
+    makdous: 6 jars
+    paste: 2 jars
+
+  """
+
+test "a shared preparation is pooled across depths and units" {
+  expect steps_of(season) == [
+    "2 x paste = 1 kg from 6 kg",
+    "3 x filling = 1200 g from 750 g, 300 g",
+    "2 x makdous = 8 jar from 1200 g",
+  ]
+  expect plan_of(season).steps[0].shares.map(s => "{s.user else "shelf"} {show(s.amount)}")
+    == ["shelf 2 jar", "filling 300 g"]
+  expect balances_of(season) == [
+    "filling (g) 1200, 0, 0, 0",
+    "makdous (jar) 6, 0, 0, 2",
+    "paste (kg) 9/10, 0, 0, 1/10",
+    "peppers (kg) 6, 0, 6, 0",
+    "walnuts (g) 750, 0, 750, 0",
+  ]
+}
+
+test "stock at any depth saves the work below it" {
+  stocked = season + "stock\n makdous: 2 jars\n paste: 1 jar\n paste: 0.5 kg\n walnuts: 1 kg"
+  expect steps_of(stocked)
+    == ["2 x filling = 800 g from 500 g, 200 g", "1 x makdous = 4 jar from 600 g"]
+  expect balances_of(stocked)[2..]
+    == ["paste (kg) 4/5, 4/5, 0, 0", "peppers (kg) 0, 0, 0, 0", "walnuts (kg) 1/2, 1, 0, 1/2"]
+}
+
+test "thirds and tenths add up exactly, so they cost no extra batch" {
+  start = "recipe syrup\n makes 1 cup\n sugar: 1\nwant\n"
+  expect steps_of(start + " syrup: 1/3 cup\n".repeat(9)) == ["3 x syrup = 3 cup from 3"]
+  expect steps_of(start + " syrup: 0.1 cup\n".repeat(30)) == ["3 x syrup = 3 cup from 3"]
+  expect steps_of(start + " syrup: 3.000000000000000000001 cups") == ["4 x syrup = 4 cup from 4"]
+}
+
+test "a thing that isn't in stock is bought in the unit of its largest use" {
+  expect balances_of("recipe a\n makes 1\n oil: 2 tbsp\n oil: 1 l\n oil: 5 ml\nwant\n a: 1")[1]
+    == "oil (l) 1 7/200, 0, 1 7/200, 0"
+}
