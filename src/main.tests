@@ -78,6 +78,15 @@ test "with nothing wanted, there's nothing to do" with scenarios {
   })
 }
 
+test "notes follow the plan" with scenarios {
+  with_tool(() => {
+    write_file("more", "stock\n  fig: 1 kg")
+    expect run_command("recipes season more").stdout.ends_with(
+      "\n\nNOTES\n\n- fig is in stock, but no recipe mentions it. Is it spelled the same way?\n"
+    )
+  })
+}
+
 test "a mistake prints its place, and no plan" with scenarios {
   with_tool(() => {
     expect run_command("season")

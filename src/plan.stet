@@ -10,9 +10,13 @@ import ./units { Unit }
 // Where some of a thing goes: into the recipe named `user`, or if that's none, onto the shelf.
 pub data Share { user: Text?, amount: Amount }
 
+// A thing is `unused` if it's in stock but no recipe makes it or calls for it in that measure.
+pub type Role = preparation | ingredient | unused
+
 // What becomes of one thing. The fractions are in `unit`.
 pub data Balance {
   name: Name,
+  role: Role,
   unit: Unit,
   needed: Fraction,
   stock: Fraction,
@@ -115,12 +119,18 @@ fn Scale.pool(self, account: Account) -> Pool {
 fn Scale.balance(self, account: Account, outcome: Outcome) -> Balance {
   Balance {
     name: account.name,
+    role: role_of(account),
     unit: @unit,
     needed: Fraction(outcome.needed, @denominator),
     stock: Fraction(@stock(account), @denominator),
     bought: Fraction(outcome.bought, @denominator),
     left_over: Fraction(outcome.left_over, @denominator),
   }
+}
+
+fn role_of(account: Account) -> Role {
+  if account.recipe is not none { return :preparation }
+  if account.demands.is_empty() { :unused } else { :ingredient }
 }
 
 fn times(amount: Amount, count: Nat) -> Amount {

@@ -4,14 +4,19 @@ import unicode
 import ./amount { Amount }
 import ./fraction { Fraction, Rounding }
 import ./plan { Balance, Plan, Step }
+import ./remarks
 import ./wording { Style }
 
 pub fn write(plan: Plan, style: Style) -> Text {
-  [
+  var sections: List<Text> = [
     section("WORKING ORDER", working_order(plan, style), if_empty: "Nothing to prepare."),
     section("SHOPPING LIST", shopping_list(plan, style), if_empty: "Nothing to buy."),
     section("LEFTOVERS", leftovers(plan, style), if_empty: "Nothing will be left over."),
-  ].join("\n")
+  ]
+
+  notes = remarks.about_stock(plan, style).map(remark => as_line("- {remark}"))
+  if not notes.is_empty() { sections.push("NOTES\n\n" + notes.join("")) }
+  sections.join("\n")
 }
 
 fn section(title: Str, body: Str, if_empty: Str) -> Text {
