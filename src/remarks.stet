@@ -16,16 +16,16 @@ pub fn about_stock(plan: Plan, style: Style) -> List<Text> {
       )
     }
 
-    lacking = namesakes.first_where(balance => is_short(balance))
+    lacking = namesakes.find_where(balance => is_short(balance))
     for balance in namesakes {
       if balance.role is :preparation and not balance.needed.is_zero() and not is_short(balance) {
         needed = style.write(Amount { value: balance.needed, unit: balance.unit }, :nearest)
         remarks.push("{name.text} needn't be made: the stock covers what's needed ({needed}).")
       }
 
-      if lacking is some(short) and has_spare_stock(balance) {
+      if lacking is some(at) and has_spare_stock(balance) {
         spare = style.write(Amount { value: balance.left_over, unit: balance.unit }, :down)
-        advice = ledger.conversion_advice(name, short.unit, balance.unit)
+        advice = ledger.conversion_advice(name, namesakes[at].unit, balance.unit)
         remarks.push("Some {name.text} in stock ({spare}) couldn't be counted. {advice}")
       }
     }
