@@ -1,0 +1,174 @@
+// Generates a season, and checks its printed plan against a model that shares no code with the
+// program. The model counts in twelfths of a gram, which every generated amount is a multiple of.
+import ./book { Book }
+
+// A recipe may call for any later thing. The last two are bought, and oil has no conversions.
+type Thing = makdous | filling | paste | brine | salt | oil
+
+const made_things: List<Thing> = [:makdous, :filling, :paste, :brine]
+
+// The sizes follow from the conversions in `Season.text`.
+table Scoop | grams: Int | kind: Str {
+  g         | 1          | "weight"
+  tsp       | 6          | "volume"
+  tbsp      | 18         | "volume"
+  jar       | 7          | "jars"
+}
+
+type Top = Int where 1 <= it <= 5
+type Bottom = Int where 1 <= it <= 4
+type Portion { top: Top, bottom: Bottom, scoop: Scoop }
+type Item { thing: Thing, portion: Portion }
+type Items = List<Item> where it.size <= 4
+type Card { makes: Portion, salt: Portion, others: Items, wanted: Portion? }
+type Season { cards: [Card; 4], stock: Items, written_backward: Bool }
+
+fn Portion.text(self) -> Text { "{@top}/{@bottom} {@scoop.name}" }
+fn Portion.twelfths(self) -> Int { @top * 12 / @bottom * @scoop.grams }
+
+fn Season.ingredients(self, thing: Thing) -> List<Item> {
+  card = @cards[Int(thing)]
+  var items = card.others.filter(item => Int(item.thing) > Int(thing))
+  items.push(Item { thing: :salt, portion: card.salt })
+  items
+}
+
+fn lines_of(items: [Item]) -> Text {
+  items.map(item => "  {item.thing.name}: {item.portion.text()}\n").join("")
+}
+
+fn Season.text(self) -> Text {
+  var sections: List<Text> = ["stock\n" + lines_of(@stock)]
+  for thing in made_things {
+    card = @cards[Int(thing)]
+    sections.push(
+      "recipe {thing.name}\n  makes {card.makes.text()}\n{lines_of(@ingredients(thing))}"
+    )
+    if card.wanted is some(portion) { sections.push("want\n  {thing.name}: {portion.text()}\n") }
+  }
+
+  for thing in Thing.all {
+    if thing is :oil { continue }
+    sections.push("conversions\n  {thing.name}: 1 l = 1.2 kg\n  {thing.name}: 14 g = 2 jars\n")
+  }
+
+  if @written_backward { sections.reverse() }
+  sections.join("")
+}
+
+// Twelfths of a gram by shelf. Each thing has one shelf, but oil has one for each kind of scoop.
+type Pantry { shelves: Map<Text, Int> = Map() }
+
+fn Pantry.add(edit self, name: Str, scoop: Scoop, twelfths: Int) {
+  shelf: Text = if name == "oil" { "oil by {scoop.kind}" } else { name }
+  @shelves.get_or_insert(shelf, 0) += twelfths
+  @shelves.retain((_, held) => held != 0)
+}
+
+fn Pantry.add_item(edit self, item: Item, times: Int) {
+  @add(item.thing.name, item.portion.scoop, item.portion.twelfths() * times)
+}
+
+fn Pantry.cook(edit self, season: Season, thing: Thing, batches: Int) {
+  for item in season.ingredients(thing) { @add_item(item, -batches) }
+
+  @add_item(Item { thing, portion: season.cards[Int(thing)].makes }, batches)
+}
+
+fn Pantry.set_aside_wanted(edit self, season: Season) {
+  for thing in made_things {
+    if season.cards[Int(thing)].wanted is some(portion) { @add_item(Item { thing, portion }, -1) }
+  }
+}
+
+fn Season.pantry(self) -> Pantry {
+  var pantry = Pantry {}
+  for item in @stock { pantry.add_item(item, 1) }
+
+  pantry
+}
+
+type Answer {
+  batches: Map<Text, Int> = Map(),
+  bought: Pantry = Pantry {},
+  left: Pantry = Pantry {},
+}
+
+// Cooks whatever is owed, deepest first, until only bought things are. It adds up no demand.
+fn Season.model(self) -> Answer {
+  var pantry = @pantry(), answer = Answer {}
+  pantry.set_aside_wanted(self)
+  while made_things.last_where(t => (pantry.shelves.get(t.name) else 0) < 0) is some(thing) {
+    batches = (-pantry.shelves[thing.name]).ceil_div(@cards[Int(thing)].makes.twelfths())
+    pantry.cook(self, thing, batches)
+    answer.batches.get_or_insert(thing.name, 0) += batches
+  }
+
+  for shelf, held in pantry.shelves {
+    if held < 0 { answer.bought.shelves[shelf] = -held } else { answer.left.shelves[shelf] = held }
+  }
+
+  answer
+}
+
+fn number(text: Str) -> Int { text.to_int() else panic("`{text}` isn't a number") }
+
+// Adds or removes what a printed row such as "salt  1 1/2 tsp  (remark)" says.
+fn Pantry.add_row(edit self, row: Str, sign: Int) {
+  words = row.cut('(').0.words().list()
+  scoop = Scoop.from_name(words[words.size - 1].replace("jars", "jar")) else panic("no unit: {row}")
+  for word in words[1..words.size - 1] {
+    (top, bottom) = word.cut('/')
+    twelfths = number(top) * 12 * scoop.grams
+    expect twelfths % number(bottom else "1") == 0
+    @add(words[0], scoop, sign * twelfths / number(bottom else "1"))
+  }
+}
+
+fn rows_under(title: Str, printed: Str) -> List<Text> {
+  var rows = List<Text>(), heading = ""
+  for line in printed.lines() {
+    if line.is_empty() or line.starts_with("Nothing") { continue }
+    if line == line.upper_ascii() { heading = line } else if heading == title { rows.push(line) }
+  }
+
+  rows
+}
+
+fn Season.printed(self) -> Text { write(Plan.of(Book.read([("f", @text())])), :exact) }
+
+test "the printed plan matches the model" (season: Season) {
+  printed = season.printed()
+  var answer = Answer {}
+  for row in rows_under("WORKING ORDER", printed) {
+    if row.starts_with(" ") { continue }
+    words = row.words().list()
+    answer.batches[words[1].trim_suffix(":")] = number(words[2])
+  }
+
+  for row in rows_under("SHOPPING LIST", printed) { answer.bought.add_row(row, 1) }
+  for row in rows_under("LEFTOVERS", printed) { answer.left.add_row(row, 1) }
+
+  expect answer == season.model()
+}
+
+test "a cook who follows the page never runs short, and ends with its leftovers" (season: Season) {
+  printed = season.printed()
+  var pantry = season.pantry()
+  for row in rows_under("SHOPPING LIST", printed) { pantry.add_row(row, 1) }
+
+  for row in rows_under("WORKING ORDER", printed) {
+    if row.cut_text(", making ") is (heading, some(made)) {
+      pantry.add_row("{heading.words().list()[1].trim_suffix(":")} {made}", 1)
+    } else if not row.trim().starts_with("(") {
+      pantry.add_row(row, -1)
+    }
+
+    expect pantry.shelves.all((_, held) => held > 0)
+  }
+
+  pantry.set_aside_wanted(season)
+  for row in rows_under("LEFTOVERS", printed) { pantry.add_row(row, -1) }
+
+  expect pantry == Pantry {}
+}
