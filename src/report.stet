@@ -63,7 +63,7 @@ fn shopping_list(plan: Plan, style: Style) -> Text {
   unicode.format_table(rows, [])
 }
 
-// Leftovers are rounded down, so that next year's stock can be copied from them.
+// Leftovers are rounded down, so that the family can count on them.
 fn leftovers(plan: Plan, style: Style) -> Text {
   var rows = List<List<Text>>()
   for balance in plan.balances {

@@ -32,3 +32,8 @@ expect_text err 'no such file or folder'
 
 expect_exit 0 "$PROGRAM" --help
 expect_text out usage
+
+# The example that README.md runs.
+here=$(dirname "$0")
+expect_exit 0 "$PROGRAM" "$here/../example/recipes.txt" "$here/../example/this-fall.txt"
+diff "$here/example.out" out
