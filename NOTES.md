@@ -17,3 +17,19 @@
 5. Weight never becomes volume, or volume weight, unless we gave that ingredient's conversion.
 6. A preparation comes before everything that it goes into.
 7. A line that can't be understood stops the plan, and we're told where it is.
+
+## Other rules
+- Every recipe is checked, even one that isn't needed this year.
+- A recipe can't lead back to itself, even with some in stock. A starter needs a name of its own.
+- A name has one recipe at most, and only something with a recipe can be wanted.
+- Repeated lines under `want`, `stock` or a recipe add up. Zero is allowed there, but not in a yield
+  or a conversion.
+- A conversion that disagrees with earlier ones, or with the units' sizes, is a mistake.
+- A comma in a number is refused, since `1,500` could mean two things.
+- Singular and plural are one unit for bag, bottle, box, bunch, clove, crate, glass, handful, head,
+  jar, pinch, sack and tin. Any other unit of the family's has to be spelled alike, case included.
+- Purchases aren't rounded to whole things or packets, so the list may say 2 1/2 heads of garlic.
+- Leftovers include stock that wasn't touched, and jars beyond those wanted.
+- Totals are in the unit of the yield, or else of the first stock line, or else of the largest use.
+  Metric amounts move between g and kg, or ml and l, to suit their size.
+- Only the first mistake that's found is reported.
