@@ -4,8 +4,12 @@ import ./amount { Amount }
 import ./outline { Line }
 import ./problem { Place }
 
+// A name without its case or spacing. It has a type of its own, which only this module can make,
+// so that nothing can be filed or looked up under a name as it was typed.
+pub type NameKey { pub readonly folded: Text }
+
 // Two names mean the same thing if they have the same `key`.
-pub data Name { text: Text, key: Text }
+pub data Name { text: Text, key: NameKey }
 
 // A line such as "walnuts: 250 g".
 pub data Entry { place: Place, name: Name, amount: Amount }
@@ -23,7 +27,7 @@ pub data Recipe {
 }
 
 pub type Book {
-  pub readonly recipes: Map<Text, Recipe> = Map(),  // by the name's key
+  pub readonly recipes: Map<NameKey, Recipe> = Map(),
   pub readonly conversions: List<Conversion> = [],
   pub readonly wanted: List<Entry> = [],
   pub readonly stock: List<Entry> = [],
@@ -168,7 +172,7 @@ fn read_name(place: Place, typed: Str) -> Name {
     fail place.problem("expected a name that starts with a letter or a digit, and has no colon")
   }
 
-  Name { text, key: unicode.name_key(text) }
+  Name { text, key: NameKey { folded: unicode.name_key(text) } }
 }
 
 fn read_amount(place: Place, text: Str) -> Amount {

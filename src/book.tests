@@ -5,7 +5,7 @@ fn show(amount: Amount) -> Text {
 }
 
 fn show_all(entries: [Entry]) -> Text {
-  entries.map(entry => "{entry.name.key} {show(entry.amount)}").join(", ")
+  entries.map(entry => "{entry.name.key.folded} {show(entry.amount)}").join(", ")
 }
 
 const nested = """

@@ -1,6 +1,6 @@
 // Gathers a book's lines into accounts, one for each thing that's made, bought or kept.
 import ./amount { Amount }
-import ./book { Book, Entry, Name, Recipe }
+import ./book { Book, Entry, Name, NameKey, Recipe }
 import ./converter { Converter }
 import ./order
 import ./units { Measure, Unit }
@@ -19,9 +19,9 @@ pub data Account {
 }
 
 type Ledger {
-  converters: Map<Text, Converter>,  // by the name's key
+  converters: Map<NameKey, Converter>,
   accounts: List<Account> = [],
-  positions: Map<(Text, Measure), Size> = Map(),  // by the name's key and the base measure
+  positions: Map<(NameKey, Measure), Size> = Map(),  // by the name and the base measure
 }
 
 // Each account comes after those whose recipes call for it, which is the working order backward.
@@ -53,8 +53,8 @@ pub fn accounts_of(book: Book) -> List<Account> {
   ledger.accounts
 }
 
-fn learn_conversions(book: Book) -> Map<Text, Converter> {
-  var converters = Map<Text, Converter>()
+fn learn_conversions(book: Book) -> Map<NameKey, Converter> {
+  var converters = Map<NameKey, Converter>()
   for conversion in book.conversions {
     edit converter = converters.get_or_insert(conversion.name.key, Converter())
     if not converter.learn(conversion.left, conversion.right) {

@@ -40,6 +40,20 @@ test "a preparation has to be measured in a way that converts to its yield" {
   ]
 }
 
+test "a conversion finds its ingredient whatever the case" {
+  expect summary(pickles + "conversions\n {each("Salt", "SALT")}: 1 tbsp = 18 g")[2..]
+    == ["Salt for [1 0] with 1 in stock"]
+  expect summary("conversions\n oil: 1 l = 920 g\n Oil: 1 l = 1 kg")
+    == ["f:3: this disagrees with the units' sizes or an earlier conversion for Oil"]
+}
+
+test "a preparation that doesn't convert is refused and not bought, whatever its case" {
+  expect summary(pickles + each("recipe mezze\n makes 1\n", "want\n\n") + " BRINE: 1 kg") == [
+    "f:13: brine is measured in kg here, but in l in its recipe. "
+      + "Add `brine: 1 kg = ? l` under `conversions`.",
+  ]
+}
+
 expect summary(pickles + "want\n pickels: 1 jar") == ["f:12: there's no recipe for pickels"]
 
 expect summary("conversions\n oil: 1 l = 920 g\n oil: 1 l = 1 kg")

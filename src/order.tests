@@ -21,6 +21,12 @@ test "a shared preparation comes once, before all that use it" {
   ]) == "paste filling makdous labneh"
 }
 
+test "a preparation comes first, and a circle is found, whatever their case" {
+  expect order_of([("makdous", "Filling"), ("FILLING", "paste"), ("Paste", "peppers")])
+    == "Paste FILLING makdous"
+  expect order_of([("Laban", "milk LABAN")]) == "f:1: Laban calls for itself: Laban -> Laban"
+}
+
 test "unrelated recipes keep the order that they were written in" {
   expect order_of([("b", "x"), ("c", "x"), ("a", "x")]) == "b c a"
 }

@@ -51,7 +51,7 @@ pub fn Plan.of(book: Book) -> Plan {
   }
 
   steps.reverse()
-  balances.sort_by(balance => balance.name.key[..])
+  balances.sort_by(balance => balance.name.key.folded[..])
   Plan { steps, balances }
 }
 

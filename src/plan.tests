@@ -69,6 +69,11 @@ test "thirds and tenths add up exactly, so they cost no extra batch" {
   expect steps_of(start + " syrup: 3.000000000000000000001 cups") == ["4 x syrup = 4 cup from 4"]
 }
 
+test "things are listed by name, whatever their case" {
+  stock = "stock\n Walnuts: 1\n salt: 1 g\n figs: 1\n Salt: 1 l"
+  expect plan_of(stock).balances.map(b => b.name.text) == ["figs", "salt", "Salt", "Walnuts"]
+}
+
 test "a thing that isn't in stock is bought in the unit of its largest use" {
   expect balances_of("recipe a\n makes 1\n oil: 2 tbsp\n oil: 1 l\n oil: 5 ml\nwant\n a: 1")[1]
     == "oil (l) 1 7/200, 0, 1 7/200, 0"

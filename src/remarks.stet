@@ -8,7 +8,7 @@ pub fn about_stock(plan: Plan, style: Style) -> List<Text> {
   var remarks = List<Text>()
 
   // One name has several balances if it's measured in ways that don't convert.
-  for namesakes in plan.balances.chunks_by(balance => balance.name.key[..]) {
+  for namesakes in plan.balances.chunks_by(balance => balance.name.key.folded[..]) {
     name = namesakes[0].name
     if namesakes.all(balance => balance.role is :unused) {
       remarks.push(

@@ -25,6 +25,7 @@ test "stock that doesn't convert is pointed out, if it would have helped" {
   expect remarks_on(" pickles: 1 l") == [
     "Some pickles in stock (1 l) couldn't be counted. Add `pickles: 1 jar = ? l` under `conversions`.",
   ]
+  expect remarks_on(" SALT: 1 kg") == remarks_on(" salt: 1 kg")
   expect remarks_on(" salt: 1 kg\n salt: 1 cup") == []
   expect remarks_on(" salt: 1 kg\nconversions\n salt: 1 tbsp = 18 g") == []
 }

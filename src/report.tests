@@ -21,7 +21,10 @@ type Portion { top: Top, bottom: Bottom, scoop: Scoop }
 type Item { thing: Thing, portion: Portion }
 type Items = List<Item> where it.size <= 4
 type Card { makes: Portion, salt: Portion, others: Items, wanted: Portion? }
-type Season { cards: [Card; 4], stock: Items, written_backward: Bool }
+type Casing = lower | title | upper
+
+// The lines take turns at the `casings`, so one name is seldom written the same way throughout.
+type Season { cards: [Card; 4], stock: Items, written_backward: Bool, casings: [Casing; 7] }
 
 fn Portion.text(self) -> Text { "{@top}/{@bottom} {@scoop.name}" }
 fn Portion.twelfths(self) -> Int { @top * 12 / @bottom * @scoop.grams }
@@ -53,7 +56,17 @@ fn Season.text(self) -> Text {
   }
 
   if @written_backward { sections.reverse() }
-  sections.join("")
+  lines = sections.join("").lines()
+  List.filled_by(lines.size, at => @casings[at % @casings.size].apply(lines[at])).join("\n")
+}
+
+fn Casing.apply(self, line: Str) -> Text {
+  start = line.size - line.trim_start().size
+  match self {
+    :lower => line
+    :title => line[..start + 1].upper_ascii() + line[start + 1..]
+    :upper => line.upper_ascii()
+  }
 }
 
 // Twelfths of a gram by shelf. Each thing has one shelf, but oil has one for each kind of scoop.
@@ -129,7 +142,11 @@ fn rows_under(title: Str, printed: Str) -> List<Text> {
   var rows = List<Text>(), heading = ""
   for line in printed.lines() {
     if line.is_empty() or line.starts_with("Nothing") { continue }
-    if line == line.upper_ascii() { heading = line } else if heading == title { rows.push(line) }
+    if ["WORKING ORDER", "SHOPPING LIST", "LEFTOVERS", "NOTES"].has(line) {
+      heading = line
+    } else if heading == title {
+      rows.push(line.lower_ascii())
+    }
   }
 
   rows
