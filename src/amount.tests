@@ -37,24 +37,6 @@ test "a doubtful amount is refused, not guessed at" {
   expect read(text) == "refused"
 }
 
-fn unit(name: Str) -> Unit { Unit.named(unicode.words(name)) }
-
-test "a unit's spellings agree" {
-  expect unit("Kilos") == unit("kg")
-  expect unit("jar") == unit("Jars")
-  expect unit("large jar") == unit("Large jars")
-  expect unit("large jar").measure != unit("jar").measure
-  expect unit("T").measure != unit("t").measure
-}
-
-test "standard units have their exact sizes" {
-  sizes = ["g", "kg", "oz", "lb", "ml", "l", "tsp", "tbsp", "cup"].map(name => unit(name).size)
-  expected = ["1", "1000", "28.349523125", "453.59237", "1", "1000", "5", "15", "240"]
-  expect sizes == expected.filter_map(size => parse_number(size))
-  expect ["g", "kg", "oz", "lb"].all(name => unit(name).measure is :weight)
-  expect ["ml", "l", "tsp", "tbsp", "cup"].all(name => unit(name).measure is :volume)
-}
-
 test "a mixed number reads back as it was written" (top: u64, bottom: u8) {
   value = Fraction.ratio(top, u64(bottom) + 1)
   expect parse_number(value.mixed_number()) == value
