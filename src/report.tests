@@ -189,3 +189,79 @@ test "a cook who follows the page never runs short, and ends with its leftovers"
 
   expect pantry == Pantry {}
 }
+
+// Every figure in this season's plan ends in a third or in two thirds. The two together tell
+// rounding to the nearest from rounding up and from rounding down.
+fn page_in_thirds(third: Str, rest: Str) -> Text {
+  season = """
+    recipe jam
+      makes 900 {third} g
+      sugar: 500 {third} g
+      syrup: 200 {third} g
+        makes 1 kg
+        dates: 1 kg
+    want
+      jam: 300 {third} g
+    stock
+      jam: 100 {third} g
+      sugar: 100 {rest} g
+      sugar: 150 {third} ml
+      syrup: 1 kg
+    """
+  write(Plan.of(Book.read([("f", season)])), :kitchen)
+}
+
+test "purchases and needs are rounded up, what's on hand down, and recipes to the nearest" {
+  expect page_in_thirds("1/3", "2/3") == """
+    WORKING ORDER
+
+    1. jam: 1 batch, making about 900 g
+       (about 300 g for the shelf; about 100 g in stock)
+       sugar  about 500 g
+       syrup  about 200 g
+
+    SHOPPING LIST
+
+    sugar  about 400 g  (about 501 g needed, about 100 g in stock)
+
+    LEFTOVERS
+
+    jam    about 700 g
+    sugar  about 150 ml
+    syrup  about 799 g
+
+    NOTES
+
+    - Some sugar in stock (about 150 ml) couldn't be counted. Add `sugar: 1 g = ? ml` under `conversions`.
+    - syrup needn't be made: the stock covers what's needed (about 200 g).
+
+    """
+  expect page_in_thirds("2/3", "1/3") == """
+    WORKING ORDER
+
+    1. jam: 1 batch, making about 901 g
+       (about 301 g for the shelf; about 101 g in stock)
+       sugar  about 501 g
+       syrup  about 201 g
+
+    SHOPPING LIST
+
+    sugar  about 401 g  (about 501 g needed, about 100 g in stock)
+
+    LEFTOVERS
+
+    jam    about 700 g
+    sugar  about 150 ml
+    syrup  about 799 g
+
+    NOTES
+
+    - Some sugar in stock (about 150 ml) couldn't be counted. Add `sugar: 1 g = ? ml` under `conversions`.
+    - syrup needn't be made: the stock covers what's needed (about 201 g).
+
+    """
+}
+
+test "--exact rounds nothing anywhere on the page" (season: Season) {
+  expect not season.printed().contains("about")
+}

@@ -34,6 +34,11 @@ test "a rounded amount says so, and never shrinks to nothing" {
 
 expect Style.exact.write(amount("10000/7 g"), :up) == "1428 4/7 g"
 
+// Returns how many of `unit` a reader would take `written` for.
+fn read_back(written: Str, unit: Unit) -> Fraction {
+  Converter().convert(amount(written.trim_prefix("about ")), unit) else panic("the measure changed")
+}
+
 test "what's written reads back as the amount, or as just to the asked side of it" (
   top: u32,
   bottom: u16,
@@ -42,8 +47,7 @@ test "what's written reads back as the amount, or as just to the asked side of i
 ) {
   value = Fraction.ratio(top, u64(bottom) + 1)
   written = Style.kitchen.write(Amount { value, unit: standard.unit() }, rounding)
-  shown = Converter().convert(amount(written.trim_prefix("about ")), standard.unit())
-    else panic("the measure changed")
+  shown = read_back(written, standard.unit())
 
   expect (shown == value) == not written.starts_with("about ")
   expect not (rounding is :up and shown.is_less_than(value))
@@ -51,3 +55,21 @@ test "what's written reads back as the amount, or as just to the asked side of i
   expect not shown.is_less_than(value.times(Fraction.ratio(99, 100)))
   expect not value.times(Fraction.ratio(101, 100)).is_less_than(shown)
 }
+
+test "to the nearest, an amount goes to the closer figure, and a tie goes up" (
+  top: u32,
+  bottom: u16,
+  standard: Standard,
+) {
+  unit = standard.unit()
+  value = Fraction.ratio(top, u64(bottom) + 1)
+  [down, nearest, up] = Rounding.all.map(rounding => {
+    read_back(Style.kitchen.write(Amount { value, unit }, rounding), unit)
+  }) else panic("there are three ways to round")
+
+  sum = down.numerator.mul(up.denominator).add(up.numerator.mul(down.denominator))
+  midway = Fraction(sum, down.denominator.mul(up.denominator)).times(Fraction.ratio(1, 2))
+  expect nearest == if value.is_less_than(midway) { down } else { up }
+}
+
+expect kitchen("1.0005 kg") == "about 1.001 kg"
