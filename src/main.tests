@@ -94,6 +94,24 @@ test "a mistake prints its place, and no plan" with scenarios {
   })
 }
 
+test "a line that can't be understood stops the plan, wherever it's put" with scenarios {
+  (file, contents) = each(("recipes", recipes), ("season", season))
+  nonsense = each("salt to taste", "salt: plenty", "salt: 1,5 kg", ": 1 kg")
+  with_tool(() => {
+    lines = contents.lines()
+    for at, line in lines {
+      indent = line[..line.size - line.trim_start().size]
+      var damaged: List<Text> = lines.map(kept => "{kept}")
+      damaged.insert(at, indent + nonsense)
+      write_file(file, damaged.join("\n"))
+
+      outcome = run_command("recipes season")
+      expect outcome.exit_code == 1 and outcome.stdout == ""
+      expect outcome.stderr.starts_with("mouneh: {file}:{at + 1}: ")
+    }
+  })
+}
+
 test "a wrong command line or an unreadable file exits with 2" with scenarios {
   with_tool(() => {
     expect run_command("recipes x")

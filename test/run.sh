@@ -30,6 +30,12 @@ expect_text err 'more:2: jam is measured in kg here, but in jars in its recipe'
 expect_exit 2 "$PROGRAM" missing
 expect_text err 'no such file or folder'
 
+# A plan that couldn't be written in full isn't passed off as a whole one.
+if [ -c /dev/full ]; then
+  expect_exit 3 sh -c '"$PROGRAM" in > /dev/full'
+  expect_text err 'the output is incomplete'
+fi
+
 expect_exit 0 "$PROGRAM" --help
 expect_text out usage
 
