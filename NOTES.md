@@ -33,3 +33,4 @@
 - Totals are in the unit of the yield, or else of the first stock line, or else of the largest use.
   Metric amounts move between g and kg, or ml and l, to suit their size.
 - Only the first mistake that's found is reported.
+- Lines end with LF or CR LF. Any other line break inside a line, such as a lone CR, is a mistake.

@@ -13,6 +13,10 @@ pub fn read(file: Str, contents: Str) -> List<Line> {
   for index, raw in contents.lines() {
     place = Place { file, line: index + 1 }
     (indent, rest) = unicode.split_prefix_where(raw, c => c.is_space())
+    if has_odd_line_break(rest) {
+      fail place.problem("this line has an unusual line break in it. Use an ordinary one")
+    }
+
     text = unicode.trim(without_comment(rest))
     if text.is_empty() { continue }
 
@@ -34,6 +38,16 @@ pub fn read(file: Str, contents: Str) -> List<Line> {
   }
 
   lines
+}
+
+// An editor may show these as the end of a line. What follows would look like a line of its own,
+// and yet be lost in a comment or in the method.
+fn has_odd_line_break(line: Str) -> Bool {
+  for c in unicode.trim(line).chars {
+    if c is '\r' | '\u{b}' | '\u{c}' | '\u{85}' | '\u{2028}' | '\u{2029}' { return true }
+  }
+
+  false
 }
 
 fn is_deeper(indent: Str, outer: Str) -> Bool {
