@@ -1,11 +1,16 @@
 // Exact fractions that are zero or more. They have any size, so no recipe can overflow one.
 import big { Nat }
+import ./ratio { Ratio }
 
 // Always in lowest terms, so `==` compares values.
 pub type Fraction { pub readonly numerator: Nat, pub readonly denominator: Nat }
   claim @denominator.value() > 0
 
 pub type Rounding = down | nearest | up
+
+pub spec fn Fraction.exact(self) -> Ratio {
+  Ratio { top: @numerator.value(), bottom: @denominator.value() }
+}
 
 pub spec fn Fraction.equals_ratio(self, top: Int, bottom: Int) -> Bool {
   @numerator.value() * bottom == top * @denominator.value()
@@ -40,6 +45,13 @@ pub fn Fraction.whole(number: Nat) -> Fraction {
 
 pub fn Fraction.is_zero(self) -> Bool { @numerator.is_zero() }
 
+// The same as `==`, but a proof can follow it without knowing that both are in lowest terms.
+pub fn Fraction.equals(self, other: Fraction) -> Bool {
+  claim result == @exact().equals(other.exact())
+
+  @numerator.mul(other.denominator).compare(other.numerator.mul(@denominator)) == 0
+}
+
 pub fn Fraction.is_less_than(self, other: Fraction) -> Bool {
   @numerator.mul(other.denominator).compare(other.numerator.mul(@denominator)) < 0
 }
@@ -49,6 +61,8 @@ pub fn Fraction.times(self, other: Fraction) -> Fraction {
     @numerator.value() * other.numerator.value(),
     @denominator.value() * other.denominator.value(),
   )
+  claim result.exact().equals(@exact().times(other.exact()))
+  claim result.is_zero() == (@is_zero() or other.is_zero())
 
   Fraction(@numerator.mul(other.numerator), @denominator.mul(other.denominator))
 }
@@ -59,6 +73,8 @@ pub fn Fraction.over(self, other: Fraction) -> Fraction {
     @numerator.value() * other.denominator.value(),
     @denominator.value() * other.numerator.value(),
   )
+  claim result.exact().times(other.exact()).equals(@exact())
+  claim result.is_zero() == @is_zero()
 
   Fraction(@numerator.mul(other.denominator), @denominator.mul(other.numerator))
 }
