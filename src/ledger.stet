@@ -1,6 +1,7 @@
 // Gathers a book's lines into accounts, one for each thing that's made, bought or kept.
 import ./amount { Amount }
 import ./book { Book, Entry, Name, NameKey, Recipe }
+import ./conversions { Converters }
 import ./converter { Converter }
 import ./order
 import ./units { Measure, Unit }
@@ -19,14 +20,14 @@ pub data Account {
 }
 
 type Ledger {
-  converters: Map<NameKey, Converter>,
+  converters: Converters,
   accounts: List<Account> = [],
   positions: Map<(NameKey, Measure), Size> = Map(),  // by the name and the base measure
 }
 
 // Each account comes after those whose recipes call for it, which is the working order backward.
 pub fn accounts_of(book: Book) -> List<Account> {
-  var ledger = Ledger { converters: learn_conversions(book) }
+  var ledger = Ledger { converters: Converters.learn(book.conversions) }
   recipes = order.working_order(book).reversed()
   for recipe in recipes {
     position = ledger.find_or_open(recipe.name, recipe.makes.unit)
@@ -53,22 +54,8 @@ pub fn accounts_of(book: Book) -> List<Account> {
   ledger.accounts
 }
 
-fn learn_conversions(book: Book) -> Map<NameKey, Converter> {
-  var converters = Map<NameKey, Converter>()
-  for conversion in book.conversions {
-    edit converter = converters.get_or_insert(conversion.name.key, Converter())
-    if not converter.learn(conversion.left, conversion.right) {
-      fail conversion.place.problem(
-        "this disagrees with the units' sizes or an earlier conversion for {conversion.name.text}"
-      )
-    }
-  }
-
-  converters
-}
-
 fn Ledger.find_or_open(edit self, name: Name, unit: Unit) -> Size {
-  converter = @converters.get_or_insert(name.key, Converter())
+  converter = @converters.of(name.key)
   position = @positions.get_or_insert((name.key, converter.base(unit.measure)), @accounts.size)
   if position == @accounts.size { @accounts.push(Account { name, converter }) }
   position
