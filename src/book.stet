@@ -32,6 +32,7 @@ pub type Book {
   pub readonly wanted: List<Entry> = [],
   pub readonly stock: List<Entry> = [],
 }
+  claim every key, recipe in @recipes { recipe.name.key == key }
 
 // A recipe whose lines are still being read.
 type Draft {
