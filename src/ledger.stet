@@ -1,40 +1,105 @@
 // Gathers a book's lines into accounts, one for each thing that's made, bought or kept.
-import ./amount { Amount }
+part proofs/ledger
+
+import ./account { Account, Demand, Thing, have_accounts, lines_of }
 import ./book { Book, Entry, Name, NameKey, Recipe }
-import ./conversions { Converters }
-import ./converter { Converter }
+import ./conversions { Converters, is_faithful }
 import ./order
 import ./units { Measure, Unit }
-
-// An amount for each batch of the account at `user`, or if that's none, for the shelf.
-pub data Demand { user: Size?, amount: Amount }
-
-// All of an account's amounts convert to each other. So an ingredient that's both weighed and
-// poured has two accounts, unless the family has supplied its conversion.
-pub data Account {
-  name: Name,
-  converter: Converter,
-  recipe: Recipe? = none,
-  demands: List<Demand> = [],
-  stock: List<Entry> = [],
-}
 
 type Ledger {
   converters: Converters,
   accounts: List<Account> = [],
   positions: Map<(NameKey, Measure), Size> = Map(),  // by the name and the base measure
+
+  // What has been entered so far. Each line in `asked` has its user beside it.
+  recipes: ProofOnly<List<Recipe>> = proof_only([]),
+  asked: ProofOnly<List<(Size?, Entry)>> = proof_only([]),
+  stocked: ProofOnly<List<Entry>> = proof_only([]),
 }
+  // `positions` finds each account, and an account for each line.
+  claim every at, account in @accounts {
+    identical(account.thing.converter, @converters.of(account.thing.name.key))
+      and @positions.get((account.thing.name.key, account.thing.base)) == at
+  }
+  claim every (key, base), at in @positions {
+    @accounts.get(at) is some(account)
+      and account.thing.name.key == key
+      and account.thing.base == base
+  }
+  claim every entry in @stocked { @positions.has(heading(@converters, entry)) }
+  claim every line in @asked { @positions.has(heading(@converters, line.1)) }
+  // The recipes have the first accounts, and a demand under one's name goes nowhere else.
+  claim @recipes.size <= @accounts.size
+  claim every at, account in @accounts {
+    account.recipe == @recipes.get(at) and account.yields_its_thing()
+  }
+  claim every account in @accounts {
+    if account.recipe is none and not account.demands.is_empty() {
+      every recipe in @recipes { recipe.name.key != account.thing.name.key }
+    }
+  }
+  // Each account holds just the lines about its thing.
+  claim every account in @accounts {
+    account.stock == @stocked.filter(entry => account.thing.covers(entry))
+  }
+  claim every account in @accounts {
+    every user: Size? {
+      account.asked_by(user) == account.thing.amounts_in(lines_in(@asked, user))
+    }
+  }
 
 // Each account comes after those whose recipes call for it, which is the working order backward.
 pub fn accounts_of(book: Book) -> List<Account> {
-  var ledger = Ledger { converters: Converters.learn(book.conversions) }
-  recipes = order.working_order(book).reversed()
-  for recipe in recipes {
-    position = ledger.find_or_open(recipe.name, recipe.makes.unit)
-    ledger.accounts[position].recipe = recipe
+  claim if succeeds {
+    every at, account in result { account.has_users_before(at) }
   }
 
-  for entry in book.wanted {
+  claim if succeeds {
+    every account in result { account.has_its_recipe(book) }
+  }
+
+  claim if succeeds {
+    every account in result {
+      is_faithful(account.thing.converter, book.conversions, account.thing.name.key)
+    }
+  }
+
+  // Every line is in exactly one account, and that's the account for its thing.
+  claim if succeeds {
+    every account in result { account.holds_its_lines(book, result) }
+  }
+
+  claim if succeeds { have_accounts(book.stock, result) }
+  claim if succeeds {
+    every user: Size? { have_accounts(lines_of(user, book, result), result) }
+  }
+
+  claim if succeeds {
+    every later in 0..result.size {
+      every at in 0..later { result[at].thing.is_apart_from(result[later].thing) }
+    }
+  }
+
+  var ledger = Ledger { converters: Converters.learn(book.conversions) }
+  spec converters = ledger.converters
+  recipes = order.working_order(book).reversed()
+  for at, recipe in recipes {
+    invariant ledger.recipes == recipes[..at] and ledger.accounts.size == at
+    invariant identical(ledger.converters, converters)
+      and ledger.asked == []
+      and ledger.stocked == []
+
+    ledger.add_recipe(recipe)
+  }
+
+  spec set_up = ledger
+  for at, entry in book.wanted {
+    invariant ledger.keeps_setup(set_up) and ledger.stocked == []
+    invariant every user: Size? {
+      lines_in(ledger.asked, user) == if user is none { book.wanted[..at] } else { [] }
+    }
+
     if not book.recipes.has(entry.name.key) {
       fail entry.place.problem("there's no recipe for {entry.name.text}")
     }
@@ -43,25 +108,111 @@ pub fn accounts_of(book: Book) -> List<Account> {
   }
 
   for user, recipe in reverse recipes {
-    for entry in recipe.ingredients { ledger.add_demand(book, entry, user) }
+    invariant ledger.keeps_setup(set_up) and ledger.stocked == []
+    invariant lines_in(ledger.asked, none) == book.wanted
+    invariant every other: Size {
+      lines_in(ledger.asked, other)
+        == if user <= other < recipes.size { recipes[other].ingredients } else { [] }
+    }
+
+    ledger.add_ingredients(book, recipe, user)
   }
 
-  for entry in book.stock {
-    position = ledger.find_or_open(entry.name, entry.amount.unit)
-    ledger.accounts[position].stock.push(entry)
+  spec asked = ledger.asked
+  for at, entry in book.stock {
+    invariant ledger.keeps_setup(set_up)
+      and ledger.asked == asked
+      and ledger.stocked == book.stock[..at]
+
+    ledger.add_stock(entry)
+  }
+
+  prove every user: Size? {
+    lines_in(ledger.asked, user) == lines_of(user, book, ledger.accounts)
+  }
+
+  prove every user: Size? {
+    have_accounts(lines_of(user, book, ledger.accounts), ledger.accounts)
+  } by {
+    filed_lines_have_accounts(ledger, lines_in(ledger.asked, user))
+  }
+
+  proof filed_lines_have_accounts(ledger, book.stock)
+  prove every account in ledger.accounts { account.holds_its_lines(book, ledger.accounts) }
+  prove every user in 0..recipes.size {
+    every earlier in 0..=user { not order.calls_for(recipes[user], recipes[earlier]) }
+  }
+
+  prove every at, account in ledger.accounts { account.has_users_before(at) } by {
+    prove every demand in account.demands {
+      if demand.user is some(user) { user < at }
+    } by {
+      user_comes_first(ledger, book, at, demand)
+    }
   }
 
   ledger.accounts
 }
 
 fn Ledger.find_or_open(edit self, name: Name, unit: Unit) -> Size {
+  claim result < @accounts.size
+  claim @accounts[result].thing.name.key == name.key
+    and @accounts[result].thing.is_measured_in(unit)
+  claim identical(@accounts, old @accounts)
+    or (result == old @accounts.size
+      and identical(@accounts, old @accounts + [Account { thing: @accounts[result].thing }]))
+  claim identical(self, Ledger { ..old self, accounts: @accounts, positions: @positions })
+
   converter = @converters.of(name.key)
-  position = @positions.get_or_insert((name.key, converter.base(unit.measure)), @accounts.size)
-  if position == @accounts.size { @accounts.push(Account { name, converter }) }
+  base = converter.base(unit.measure)
+  position = @positions.get_or_insert((name.key, base), @accounts.size)
+  if position == @accounts.size {
+    @accounts.push(Account { thing: Thing { name, converter, base } })
+  }
+
   position
 }
 
+fn Ledger.add_recipe(edit self, recipe: Recipe) {
+  proved require @accounts.size == @recipes.size
+  proved require every other in @recipes { other.name.key != recipe.name.key }
+  claim @recipes == old @recipes + [recipe] and @accounts.size == @recipes.size
+  claim identical(@converters, old @converters)
+    and @asked == old @asked
+    and @stocked == old @stocked
+
+  position = @find_or_open(recipe.name, recipe.makes.unit)
+  @accounts[position].recipe = recipe
+  @recipes = proof_only(@recipes + [recipe])
+}
+
+fn Ledger.add_ingredients(edit self, book: Book, recipe: Recipe, user: Size) {
+  proved require every listed in @recipes { book.recipes.has(listed.name.key) }
+  claim if succeeds {
+    every other: Size? {
+      lines_in(@asked, other)
+        == lines_in(old @asked, other) + if other == user { recipe.ingredients } else { [] }
+    }
+  }
+
+  claim @keeps_setup(old self) and @stocked == old @stocked
+
+  for at, entry in recipe.ingredients {
+    invariant @keeps_setup(old self) and @stocked == old @stocked
+    invariant every other: Size? {
+      lines_in(@asked, other)
+        == lines_in(old @asked, other) + if other == user { recipe.ingredients[..at] } else { [] }
+    }
+
+    @add_demand(book, entry, user)
+  }
+}
+
 fn Ledger.add_demand(edit self, book: Book, entry: Entry, user: Size?) {
+  proved require every listed in @recipes { book.recipes.has(listed.name.key) }
+  claim if succeeds { @asked == old @asked + [(user, entry)] }
+  claim @keeps_setup(old self) and @stocked == old @stocked
+
   position = @find_or_open(entry.name, entry.amount.unit)
   edit account = @accounts[position]
   if account.recipe is none and book.recipes.get(entry.name.key) is some(recipe) {
@@ -72,6 +223,16 @@ fn Ledger.add_demand(edit self, book: Book, entry: Entry, user: Size?) {
   }
 
   account.demands.push(Demand { user, amount: entry.amount })
+  @asked = proof_only(@asked + [(user, entry)])
+}
+
+fn Ledger.add_stock(edit self, entry: Entry) {
+  claim @stocked == old @stocked + [entry]
+  claim @keeps_setup(old self) and @asked == old @asked
+
+  position = @find_or_open(entry.name, entry.amount.unit)
+  @accounts[position].stock.push(entry)
+  @stocked = proof_only(@stocked + [entry])
 }
 
 fn how(unit: Unit) -> Text {

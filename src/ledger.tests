@@ -2,7 +2,7 @@ fn summary(text: Str) -> List<Text> {
   accounts = accounts_of(Book.read([("f", text)])) catch problem { return [problem.text()] }
   accounts.map(account => {
     users = account.demands.map(d => if d.user is some(user) { "{user}" } else { "shelf" })
-    "{account.name.text} for [{users.join(" ")}] with {account.stock.size} in stock"
+    "{account.thing.name.text} for [{users.join(" ")}] with {account.stock.size} in stock"
   })
 }
 

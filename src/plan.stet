@@ -1,10 +1,11 @@
 // Works out the season's plan, in exact amounts.
 import big { Nat }
+import ./account { Account }
 import ./amount { Amount }
 import ./batches { BatchSize, Outcome, Pool, Use }
 import ./book { Book, Entry, Name, Recipe }
 import ./fraction { Fraction }
-import ./ledger { Account }
+import ./ledger
 import ./units { Unit }
 
 // Where some of a thing goes: into the recipe named `user`, or if that's none, onto the shelf.
@@ -87,7 +88,8 @@ fn natural_unit(account: Account) -> Unit {
 }
 
 fn in_unit(account: Account, amount: Amount, unit: Unit) -> Fraction {
-  account.converter.convert(amount, unit) else panic("an account's amounts convert to each other")
+  account.thing.converter.convert(amount, unit)
+    else panic("an account's amounts convert to each other")
 }
 
 fn Scale.numerator(self, account: Account, amount: Amount) -> Nat {
@@ -118,7 +120,7 @@ fn Scale.pool(self, account: Account) -> Pool {
 
 fn Scale.balance(self, account: Account, outcome: Outcome) -> Balance {
   Balance {
-    name: account.name,
+    name: account.thing.name,
     role: role_of(account),
     unit: @unit,
     needed: Fraction(outcome.needed, @denominator),
@@ -146,7 +148,10 @@ fn scale_recipe(recipe: Recipe, count: Nat) -> Recipe {
 fn shares_of(account: Account, accounts: [Account], outcomes: [Outcome]) -> List<Share> {
   var shares = account.demands.map(demand => {
     user = demand.user else return Share { user: none, amount: demand.amount }
-    Share { user: accounts[user].name.text, amount: times(demand.amount, outcomes[user].batches) }
+    Share {
+      user: accounts[user].thing.name.text,
+      amount: times(demand.amount, outcomes[user].batches),
+    }
   })
 
   shares.retain(share => not share.amount.value.is_zero())

@@ -1,0 +1,83 @@
+// One thing's demand and stock, and the terms in which claims tie those to the book's lines.
+import ./amount { Amount }
+import ./book { Book, Entry, Name, Recipe }
+import ./converter { Converter }
+import ./units { Measure, Unit }
+
+// A name, in all the measures that convert to `base`. So an ingredient that's both weighed and
+// poured is two things, unless the family has supplied its conversion.
+pub data Thing { name: Name, converter: Converter, base: Measure }
+
+// An amount for each batch of the account at `user`, or if that's none, for the shelf.
+pub data Demand { user: Size?, amount: Amount }
+
+pub data Account {
+  thing: Thing,
+  recipe: Recipe? = none,
+  demands: List<Demand> = [],
+  stock: List<Entry> = [],
+}
+
+pub spec fn Thing.is_measured_in(self, unit: Unit) -> Bool {
+  @converter.base(unit.measure) == @base
+}
+
+// Whether a line of the book is about this thing.
+pub spec fn Thing.covers(self, entry: Entry) -> Bool {
+  entry.name.key == @name.key and @is_measured_in(entry.amount.unit)
+}
+
+pub spec fn Thing.amounts_in(self, entries: [Entry]) -> [Amount] {
+  entries.filter(entry => @covers(entry)).map(entry => entry.amount)
+}
+
+// No line could be about both.
+pub spec fn Thing.is_apart_from(self, other: Thing) -> Bool {
+  opaque
+
+  every entry: Entry { not (@covers(entry) and other.covers(entry)) }
+}
+
+pub spec fn Account.asked_by(self, user: Size?) -> [Amount] {
+  @demands.filter(demand => demand.user == user).map(demand => demand.amount)
+}
+
+// The lines that a `Demand` with this `user` can come from.
+pub spec fn lines_of(user: Size?, book: Book, accounts: [Account]) -> [Entry] {
+  at = user else return book.wanted
+  if accounts.get(at) is some(account) and account.recipe is some(recipe) {
+    recipe.ingredients
+  } else {
+    []
+  }
+}
+
+// The account holds the book's lines about its thing, each once, and no others.
+pub spec fn Account.holds_its_lines(self, book: Book, accounts: [Account]) -> Bool {
+  @stock == book.stock.filter(entry => @thing.covers(entry)) and every user: Size? {
+    @asked_by(user) == @thing.amounts_in(lines_of(user, book, accounts))
+  }
+}
+
+pub spec fn Account.yields_its_thing(self) -> Bool {
+  recipe = @recipe else return true
+  recipe.name.key == @thing.name.key and @thing.is_measured_in(recipe.makes.unit)
+}
+
+// If the book has a recipe under its name, the account has that one, or else it's only in stock.
+pub spec fn Account.has_its_recipe(self, book: Book) -> Bool {
+  @yields_its_thing()
+    and (@recipe == book.recipes.get(@thing.name.key) or (@recipe is none and @demands.is_empty()))
+}
+
+pub spec fn Account.has_users_before(self, at: Int) -> Bool {
+  every demand in @demands {
+    if demand.user is some(user) { user < at }
+  }
+}
+
+pub spec fn have_accounts(entries: [Entry], accounts: [Account]) -> Bool {
+  every entry in entries {
+    any account in accounts { account.thing.covers(entry) }
+  }
+}
