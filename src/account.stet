@@ -2,6 +2,7 @@
 import ./amount { Amount }
 import ./book { Book, Entry, Name, Recipe }
 import ./converter { Converter }
+import ./ratio { Ratio }
 import ./units { Measure, Unit }
 
 // A name, in all the measures that convert to `base`. So an ingredient that's both weighed and
@@ -31,6 +32,15 @@ pub spec fn Thing.amounts_in(self, entries: [Entry]) -> [Amount] {
   entries.filter(entry => @covers(entry)).map(entry => entry.amount)
 }
 
+pub spec fn Thing.worth(self, amount: Amount) -> Ratio { @converter.worth(amount) }
+
+pub spec fn Thing.total(self, amounts: [Amount]) -> Ratio {
+  claim result.bottom > 0
+
+  last = amounts.last() else return ratio.whole(0)
+  @total(amounts[..amounts.size - 1]).plus(@worth(last))
+}
+
 // No line could be about both.
 pub spec fn Thing.is_apart_from(self, other: Thing) -> Bool {
   opaque
@@ -38,8 +48,17 @@ pub spec fn Thing.is_apart_from(self, other: Thing) -> Bool {
   every entry: Entry { not (@covers(entry) and other.covers(entry)) }
 }
 
-pub spec fn Account.asked_by(self, user: Size?) -> [Amount] {
-  @demands.filter(demand => demand.user == user).map(demand => demand.amount)
+pub spec fn asked_in(demands: [Demand], user: Size?) -> [Amount] {
+  demands.filter(demand => demand.user == user).map(demand => demand.amount)
+}
+
+pub spec fn Account.asked_by(self, user: Size?) -> [Amount] { asked_in(@demands, user) }
+
+// All of the account's amounts convert to each other.
+pub spec fn Account.is_measured_alike(self) -> Bool {
+  @yields_its_thing()
+    and (every demand in @demands { @thing.is_measured_in(demand.amount.unit) })
+    and every entry in @stock { @thing.is_measured_in(entry.amount.unit) }
 }
 
 // The lines that a `Demand` with this `user` can come from.

@@ -24,10 +24,20 @@ spec fn Converter.factor(self, measure: Measure) -> Ratio {
 }
 
 // How much an amount is in its base measure.
-spec fn Converter.worth(self, amount: Amount) -> Ratio {
+pub spec fn Converter.worth(self, amount: Amount) -> Ratio {
   claim result.bottom > 0
 
   size_of(amount).times(@factor(amount.unit.measure))
+}
+
+pub spec fn Converter.worth_of_one(self, unit: Unit) -> Ratio {
+  claim result.top > 0 and result.bottom > 0
+
+  unit.size.exact().times(@factor(unit.measure))
+}
+
+pub proof fn worth_is_proportional(converter: Converter, amount: Amount) {
+  claim converter.worth(amount) == amount.value.exact().times(converter.worth_of_one(amount.unit))
 }
 
 // Whether two amounts are exactly as much of the ingredient.
@@ -57,7 +67,7 @@ pub fn Converter.base(self, measure: Measure) -> Measure {
 pub fn Converter.links(self, a: Measure, b: Measure) -> Bool { @base(a) == @base(b) }
 
 fn Converter.size_in_base(self, unit: Unit) -> Fraction {
-  claim result.exact().equals(unit.size.exact().times(@factor(unit.measure)))
+  claim result.exact().equals(@worth_of_one(unit))
   claim not result.is_zero()
 
   if @rates.get(unit.measure) is some(rate) { unit.size.times(rate.factor) } else { unit.size }

@@ -39,3 +39,38 @@ pub proof fn product_regroups(first: Ratio, part: Ratio, second: Ratio, third: R
   require part.equals(second.times(third))
   claim first.times(part).equals(first.times(second).times(third))
 }
+
+pub spec fn whole(number: Int) -> Ratio { Ratio { top: number, bottom: 1 } }
+
+pub spec fn Ratio.plus(self, other: Ratio) -> Ratio {
+  opaque
+
+  claim if @bottom > 0 and other.bottom > 0 { result.bottom > 0 }
+
+  Ratio { top: @top * other.bottom + other.top * @bottom, bottom: @bottom * other.bottom }
+}
+
+// Whether this is exactly `count` times `part`.
+pub spec fn Ratio.is_multiple(self, count: Int, part: Ratio) -> Bool {
+  opaque
+
+  claim if @top == 0 and count == 0 { result }
+
+  @top * part.bottom == count * part.top * @bottom
+}
+
+pub proof fn multiples_add(a: Ratio, b: Ratio, in_a: Int, in_b: Int, part: Ratio) {
+  require a.is_multiple(in_a, part), b.is_multiple(in_b, part)
+  claim a.plus(b).is_multiple(in_a + in_b, part)
+}
+
+pub proof fn same_multiples_are_equal(a: Ratio, b: Ratio, count: Int, part: Ratio) {
+  require a.bottom > 0, part.bottom > 0, a.is_multiple(count, part)
+  claim b.is_multiple(count, part) == b.equals(a)
+}
+
+// `count` / `denominator` of a unit is `count` times 1 / `denominator` of it.
+pub proof fn numerator_counts_parts(value: Ratio, count: Int, denominator: Int, unit: Ratio) {
+  require value.top * denominator == count * value.bottom
+  claim value.times(unit).is_multiple(count, Ratio { top: 1, bottom: denominator }.times(unit))
+}
