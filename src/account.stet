@@ -2,6 +2,7 @@
 import ./amount { Amount }
 import ./book { Book, Entry, Name, Recipe }
 import ./converter { Converter }
+import ./order
 import ./ratio { Ratio }
 import ./units { Measure, Unit }
 
@@ -98,5 +99,16 @@ pub spec fn Account.has_users_before(self, at: Int) -> Bool {
 pub spec fn have_accounts(entries: [Entry], accounts: [Account]) -> Bool {
   every entry in entries {
     any account in accounts { account.thing.covers(entry) }
+  }
+}
+
+// No recipe has two accounts, and none calls for itself or for one that comes before it.
+pub spec fn are_in_order(accounts: [Account]) -> Bool {
+  every user in 0..accounts.size {
+    every at in 0..=user {
+      if accounts[user].recipe is some(recipe) and accounts[at].recipe is some(other) {
+        not order.calls_for(recipe, other) and (at == user or recipe.name.key != other.name.key)
+      }
+    }
   }
 }

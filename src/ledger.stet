@@ -1,7 +1,7 @@
 // Gathers a book's lines into accounts, one for each thing that's made, bought or kept.
 part proofs/ledger
 
-import ./account { Account, Demand, Thing, have_accounts, lines_of }
+import ./account { Account, Demand, Thing, are_in_order, have_accounts, lines_of }
 import ./book { Book, Entry, Name, NameKey, Recipe }
 import ./conversions { Converters, is_faithful }
 import ./order
@@ -64,6 +64,8 @@ pub fn accounts_of(book: Book) -> List<Account> {
       is_faithful(account.thing.converter, book.conversions, account.thing.name.key)
     }
   }
+
+  claim if succeeds { are_in_order(result) }
 
   // Every line is in exactly one account, and that's the account for its thing.
   claim if succeeds {

@@ -1,11 +1,15 @@
 // Works out the season's plan, in exact amounts.
+part proofs/steps
+
 import big { Nat }
-import ./account { Account }
+import ./account { Account, are_in_order }
 import ./amount { Amount }
 import ./batches { Outcome, Pool }
 import ./book { Book, Entry, Name, Recipe }
 import ./fraction { Fraction }
 import ./ledger
+import ./order
+import ./ratio
 import ./scale { Scale }
 import ./units { Unit }
 
@@ -32,30 +36,83 @@ pub data Step { batches: Nat, scaled: Recipe, shares: List<Share>, balance: Bala
 // The steps are in working order, and the balances are sorted by name.
 pub data Plan { steps: List<Step>, balances: List<Balance> }
 
+// `scaled` is exactly `batches` times `amount`, in the same unit.
+spec fn is_times(scaled: Amount, amount: Amount, batches: Nat) -> Bool {
+  scaled.unit == amount.unit
+    and scaled.value.exact().equals(amount.value.exact().times(ratio.whole(batches.value())))
+}
+
+// The step has the recipe's lines and no others, and only their amounts and its yield differ.
+spec fn Step.scales(self, recipe: Recipe) -> Bool {
+  @scaled.name == recipe.name
+    and @scaled.method == recipe.method
+    and is_times(@scaled.makes, recipe.makes, @batches)
+    and @scaled.ingredients.size == recipe.ingredients.size
+    and every at, entry in recipe.ingredients {
+      @scaled.ingredients[at].name == entry.name
+        and is_times(@scaled.ingredients[at].amount, entry.amount, @batches)
+    }
+}
+
+// Each step is one of the book's recipes, exactly scaled to one or more whole batches.
+spec fn follow_the_book(steps: [Step], book: Book) -> Bool {
+  every step in steps {
+    step.batches.value() > 0
+      and book.recipes.get(step.scaled.name.key) is some(recipe)
+      and step.scales(recipe)
+  }
+}
+
+// No recipe is made twice, and no step calls for what it or a later step makes.
+spec fn are_in_working_order(steps: [Step]) -> Bool {
+  every later in 0..steps.size {
+    every at in 0..=later {
+      not order.calls_for(steps[at].scaled, steps[later].scaled)
+        and (at == later or steps[at].scaled.name.key != steps[later].scaled.name.key)
+    }
+  }
+}
+
 pub fn Plan.of(book: Book) -> Plan {
+  claim if succeeds {
+    follow_the_book(result.steps, book) and are_in_working_order(result.steps)
+  }
+
   accounts = ledger.accounts_of(book)
   scales = accounts.map(account => Scale.of(account))
   pools = List.filled_by(accounts.size, at => scales[at].pool(accounts[at]))
   outcomes = batches.settle_all(pools)
+  var balances = List.filled_by(
+    accounts.size,
+    at => balance_of(accounts[at], scales[at], pools[at], outcomes[at]),
+  )
+  steps = steps_for(accounts, outcomes, balances)
+  proof steps_are_right(steps, book, accounts, outcomes, 0)
 
-  var steps = List<Step>(), balances = List<Balance>()
-  for at, account in accounts {
+  balances.sort_by(balance => balance.name.key.folded[..])
+  Plan { steps, balances }
+}
+
+fn steps_for(accounts: [Account], outcomes: [Outcome], balances: [Balance]) -> List<Step> {
+  proved require outcomes.size == accounts.size
+  claim are_steps_from(0, result, accounts, outcomes)
+
+  var steps = List<Step>()
+  for at, account in reverse accounts {
+    invariant are_steps_from(at, steps, accounts, outcomes)
+
     outcome = outcomes[at]
-    balance = balance_of(account, scales[at], pools[at], outcome)
-    balances.push(balance)
     if account.recipe is some(recipe) and not outcome.batches.is_zero() {
       steps.push(Step {
         batches: outcome.batches,
         scaled: scale_recipe(recipe, outcome.batches),
         shares: shares_of(account, accounts, outcomes),
-        balance,
+        balance: balances[at],
       })
     }
   }
 
-  steps.reverse()
-  balances.sort_by(balance => balance.name.key.folded[..])
-  Plan { steps, balances }
+  steps
 }
 
 fn balance_of(account: Account, scale: Scale, pool: Pool, outcome: Outcome) -> Balance {
@@ -76,6 +133,8 @@ fn role_of(account: Account) -> Role {
 }
 
 fn times(amount: Amount, count: Nat) -> Amount {
+  claim is_times(result, amount, count)
+
   Amount { ..amount, value: amount.value.times(Fraction.whole(count)) }
 }
 
