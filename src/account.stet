@@ -42,6 +42,8 @@ pub spec fn Thing.total(self, amounts: [Amount]) -> Ratio {
   @total(amounts[..amounts.size - 1]).plus(@worth(last))
 }
 
+pub spec fn Thing.total_in(self, entries: [Entry]) -> Ratio { @total(@amounts_in(entries)) }
+
 // No line could be about both.
 pub spec fn Thing.is_apart_from(self, other: Thing) -> Bool {
   opaque

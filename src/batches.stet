@@ -13,26 +13,26 @@ pub data Pool { wanted: Nat, uses: List<Use>, stock: Nat, batch_size: BatchSize?
 
 pub data Outcome { needed: Nat, batches: Nat, bought: Nat, left_over: Nat }
 
-spec fn demand(pool: Pool, earlier: [Outcome]) -> Int {
+pub spec fn demand(pool: Pool, earlier: [Outcome]) -> Int {
   pool.wanted.value() + pool.uses.sum(use => taken_by(use, earlier))
 }
 
-spec fn taken_by(use: Use, earlier: [Outcome]) -> Int {
+pub spec fn taken_by(use: Use, earlier: [Outcome]) -> Int {
   if earlier.get(use.user) is some(user) { user.batches.value() * use.per_batch.value() } else { 0 }
 }
 
-spec fn supply(pool: Pool, outcome: Outcome) -> Int {
+pub spec fn supply(pool: Pool, outcome: Outcome) -> Int {
   made = if pool.batch_size is some(size) { outcome.batches.value() * size.value() } else { 0 }
   pool.stock.value() + made + outcome.bought.value()
 }
 
 // What's in stock, made and bought is all either needed or left over.
-spec fn is_balanced(pool: Pool, outcome: Outcome) -> Bool {
+pub spec fn is_balanced(pool: Pool, outcome: Outcome) -> Bool {
   supply(pool, outcome) == outcome.needed.value() + outcome.left_over.value()
 }
 
 // No batch could be left out, nothing that has a recipe is bought, and nothing bought is left over.
-spec fn is_thrifty(pool: Pool, outcome: Outcome) -> Bool {
+pub spec fn is_thrifty(pool: Pool, outcome: Outcome) -> Bool {
   if pool.batch_size is some(size) {
     outcome.bought.value() == 0
       and (outcome.batches.value() == 0 or outcome.left_over.value() < size.value())

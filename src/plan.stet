@@ -1,16 +1,17 @@
 // Works out the season's plan, in exact amounts.
-part proofs/steps
+part proofs/balances, proofs/steps
 
 import big { Nat }
-import ./account { Account, are_in_order }
+import ./account { Account, Thing, are_in_order, lines_of }
 import ./amount { Amount }
-import ./batches { Outcome, Pool }
+import ./batches { Outcome, Pool, Use }
 import ./book { Book, Entry, Name, Recipe }
+import ./converter
 import ./fraction { Fraction }
 import ./ledger
 import ./order
-import ./ratio
-import ./scale { Scale }
+import ./ratio { Ratio }
+import ./scale { Scale, holds_amounts, per_batch_of }
 import ./units { Unit }
 
 // Where some of a thing goes: into the recipe named `user`, or if that's none, onto the shelf.
@@ -21,6 +22,7 @@ pub type Role = preparation | ingredient | unused
 
 // What becomes of one thing. The fractions are in `unit`.
 pub data Balance {
+  thing: ProofOnly<Thing>,
   name: Name,
   role: Role,
   unit: Unit,
@@ -73,9 +75,56 @@ spec fn are_in_working_order(steps: [Step]) -> Bool {
   }
 }
 
+// All the lines of all the steps.
+spec fn lines_in(steps: [Step]) -> [Entry] { steps.flat_map(step => step.scaled.ingredients) }
+
+spec fn Step.yield_line(self) -> Entry {
+  Entry { place: @scaled.place, name: @scaled.name, amount: @scaled.makes }
+}
+
+spec fn yields_of(steps: [Step]) -> [Entry] { steps.map(step => step.yield_line()) }
+
+spec fn Balance.worth(self, figure: Fraction) -> Ratio {
+  @thing.worth(Amount { value: figure, unit: @unit })
+}
+
+// The stock is that in the book, the need is what's wanted plus what the steps call for, and
+// stock + made + bought = needed + left over.
+spec fn Balance.adds_up(self, book: Book, steps: [Step]) -> Bool {
+  @worth(@stock).equals(@thing.total_in(book.stock))
+    and @worth(@needed).equals(@thing.total_in(book.wanted + lines_in(steps)))
+    and @supply(book, steps).equals(@worth(@needed).plus(@worth(@left_over)))
+}
+
+spec fn Balance.supply(self, book: Book, steps: [Step]) -> Ratio {
+  @thing.total_in(book.stock + yields_of(steps)).plus(@worth(@bought))
+}
+
+// A cook who buys what's listed has enough for every step and for the shelf.
+spec fn Balance.is_enough(self, book: Book, steps: [Step]) -> Bool {
+  not @supply(book, steps).is_less_than(@thing.total_in(book.wanted + lines_in(steps)))
+}
+
+// What's bought has no recipe and is all used. Of what's made, less than a batch is left over.
+spec fn Balance.is_thrifty(self, book: Book, steps: [Step]) -> Bool {
+  is_made = not @thing.amounts_in(yields_of(steps)).is_empty()
+  (@bought.is_zero() or (@left_over.is_zero() and not book.recipes.has(@name.key)))
+    and (not is_made
+      or (book.recipes.get(@name.key) is some(recipe)
+        and @worth(@left_over).is_less_than(@thing.worth(recipe.makes))))
+}
+
 pub fn Plan.of(book: Book) -> Plan {
   claim if succeeds {
     follow_the_book(result.steps, book) and are_in_working_order(result.steps)
+  }
+
+  claim if succeeds {
+    every balance in result.balances {
+      balance.adds_up(book, result.steps)
+        and balance.is_enough(book, result.steps)
+        and balance.is_thrifty(book, result.steps)
+    }
   }
 
   accounts = ledger.accounts_of(book)
@@ -88,6 +137,38 @@ pub fn Plan.of(book: Book) -> Plan {
   )
   steps = steps_for(accounts, outcomes, balances)
   proof steps_are_right(steps, book, accounts, outcomes, 0)
+  prove every at, account in accounts {
+    holds_amounts(pools[at], account, scales[at].part(account.thing))
+  }
+
+  prove every at, account in accounts {
+    account.recipe is not none or outcomes[at].batches.value() == 0
+  }
+
+  prove every at, balance in balances {
+    balance.adds_up(book, steps)
+      and balance.is_enough(book, steps)
+      and balance.is_thrifty(book, steps)
+  } by {
+    pool_stands_for_lines(
+      book,
+      steps,
+      accounts,
+      outcomes,
+      at,
+      pools[at],
+      scales[at].part(accounts[at].thing),
+    )
+    balance_is_right(
+      balance,
+      book,
+      steps,
+      accounts[at],
+      pools[at],
+      outcomes[at],
+      scales[at].part(accounts[at].thing),
+    )
+  }
 
   balances.sort_by(balance => balance.name.key.folded[..])
   Plan { steps, balances }
@@ -116,7 +197,11 @@ fn steps_for(accounts: [Account], outcomes: [Outcome], balances: [Balance]) -> L
 }
 
 fn balance_of(account: Account, scale: Scale, pool: Pool, outcome: Outcome) -> Balance {
+  claim result.reports(account, pool, outcome, scale.part(account.thing))
+    and result.unit == scale.unit
+
   Balance {
+    thing: proof_only(account.thing),
     name: account.thing.name,
     role: role_of(account),
     unit: scale.unit,

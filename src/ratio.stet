@@ -74,3 +74,42 @@ pub proof fn numerator_counts_parts(value: Ratio, count: Int, denominator: Int, 
   require value.top * denominator == count * value.bottom
   claim value.times(unit).is_multiple(count, Ratio { top: 1, bottom: denominator }.times(unit))
 }
+
+pub spec fn Ratio.is_less_than(self, other: Ratio) -> Bool {
+  opaque
+
+  @top * other.bottom < other.top * @bottom
+}
+
+pub proof fn multiples_compare(a: Ratio, b: Ratio, in_a: Int, in_b: Int, part: Ratio) {
+  require a.bottom > 0, b.bottom > 0, part.top > 0, part.bottom > 0
+  require a.is_multiple(in_a, part), b.is_multiple(in_b, part)
+  claim a.is_less_than(b) == (in_a < in_b)
+
+  scaling_keeps_order(in_a, in_b, part.top * a.bottom * b.bottom)
+  scaling_keeps_order(a.top * b.bottom, b.top * a.bottom, part.bottom)
+}
+
+pub proof fn multiples_scale(scaled: Ratio, a: Ratio, times: Int, count: Int, part: Ratio) {
+  require a.bottom > 0,
+    part.bottom > 0,
+    a.is_multiple(count, part),
+    scaled.equals(a.times(whole(times)))
+  claim scaled.is_multiple(times * count, part)
+
+  same_multiples_are_equal(a.times(whole(times)), scaled, times * count, part)
+}
+
+pub proof fn products_scale(scaled: Ratio, a: Ratio, times: Ratio, other: Ratio) {
+  require scaled.equals(a.times(times))
+  claim scaled.times(other).equals(a.times(other).times(times))
+}
+
+pub proof fn sums_scale(scaled_a: Ratio, a: Ratio, scaled_b: Ratio, b: Ratio, times: Int) {
+  require scaled_a.equals(a.times(whole(times))), scaled_b.equals(b.times(whole(times)))
+  claim scaled_a.plus(scaled_b).equals(a.plus(b).times(whole(times)))
+}
+
+pub proof fn sums_regroup(a: Ratio, b: Ratio, c: Ratio) {
+  claim a.plus(b).plus(c) == a.plus(b.plus(c))
+}

@@ -147,6 +147,7 @@ fn Scale.stock(self, account: Account) -> Nat {
 pub fn Scale.pool(self, account: Account) -> Pool {
   spec part = @part(account.thing)
   claim holds_amounts(result, account, part)
+  claim if account.demands.is_empty() { result.wanted.value() == 0 and result.uses.is_empty() }
   claim every use in result.uses {
     any demand in account.demands { demand.user == use.user }
   }
