@@ -32,7 +32,7 @@ type Ledger {
   // The recipes have the first accounts, and a demand under one's name goes nowhere else.
   claim @recipes.size <= @accounts.size
   claim every at, account in @accounts {
-    account.recipe == @recipes.get(at) and account.yields_its_thing()
+    account.recipe == @recipes.get(at) and account.is_measured_alike()
   }
   claim every account in @accounts {
     if account.recipe is none and not account.demands.is_empty() {
@@ -66,6 +66,9 @@ pub fn accounts_of(book: Book) -> List<Account> {
   }
 
   claim if succeeds { are_in_order(result) }
+  claim if succeeds {
+    every account in result { account.is_measured_alike() }
+  }
 
   // Every line is in exactly one account, and that's the account for its thing.
   claim if succeeds {

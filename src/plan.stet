@@ -2,10 +2,11 @@
 part proofs/balances, proofs/steps
 
 import big { Nat }
-import ./account { Account, Thing, are_in_order, lines_of }
+import ./account { Account, Thing, are_in_order, have_accounts, lines_of }
 import ./amount { Amount }
 import ./batches { Outcome, Pool, Use }
 import ./book { Book, Entry, Name, Recipe }
+import ./conversions { is_faithful }
 import ./converter
 import ./fraction { Fraction }
 import ./ledger
@@ -114,6 +115,25 @@ spec fn Balance.is_thrifty(self, book: Book, steps: [Step]) -> Bool {
         and @worth(@left_over).is_less_than(@thing.worth(recipe.makes))))
 }
 
+// The balance has its thing's name and one of its units, and converts as the book says.
+spec fn Balance.describes_its_thing(self, book: Book) -> Bool {
+  @name == @thing.name
+    and @thing.is_measured_in(@unit)
+    and is_faithful(@thing.converter, book.conversions, @name.key)
+}
+
+spec fn have_balances(entries: [Entry], balances: [Balance]) -> Bool {
+  every entry in entries {
+    any balance in balances { balance.thing.covers(entry) }
+  }
+}
+
+spec fn are_apart(balances: [Balance]) -> Bool {
+  every at, balance in balances {
+    every other_at, other in balances { at == other_at or balance.thing.is_apart_from(other.thing) }
+  }
+}
+
 pub fn Plan.of(book: Book) -> Plan {
   claim if succeeds {
     follow_the_book(result.steps, book) and are_in_working_order(result.steps)
@@ -125,6 +145,19 @@ pub fn Plan.of(book: Book) -> Plan {
         and balance.is_enough(book, result.steps)
         and balance.is_thrifty(book, result.steps)
     }
+  }
+
+  // Every line is counted in exactly one balance, by that ingredient's own conversions.
+  claim if succeeds {
+    have_balances(
+      book.stock + book.wanted + lines_in(result.steps) + yields_of(result.steps),
+      result.balances,
+    )
+  }
+
+  claim if succeeds { are_apart(result.balances) }
+  claim if succeeds {
+    every balance in result.balances { balance.describes_its_thing(book) }
   }
 
   accounts = ledger.accounts_of(book)
@@ -170,6 +203,14 @@ pub fn Plan.of(book: Book) -> Plan {
     )
   }
 
+  proof step_lines_have_accounts(steps, book, accounts)
+  spec lines = book.stock + book.wanted + lines_in(steps) + yields_of(steps)
+  prove lines_of(none, book, accounts) == book.wanted
+  prove have_accounts(lines, accounts)
+  prove every at, balance in balances { identical(balance.thing, accounts[at].thing) }
+  prove have_balances(lines, balances)
+  prove are_apart(balances)
+  prove every balance in balances { balance.describes_its_thing(book) }
   balances.sort_by(balance => balance.name.key.folded[..])
   Plan { steps, balances }
 }

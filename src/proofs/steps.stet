@@ -46,3 +46,23 @@ proof fn steps_are_right(
     steps_are_right(steps, book, accounts, outcomes, from + 1)
   }
 }
+
+proof fn step_lines_have_accounts(steps: [Step], book: Book, accounts: List<Account>) {
+  require every step in steps {
+    any at in 0..accounts.size { accounts[at].recipe is some(recipe) and step.scales(recipe) }
+  }
+
+  require every account in accounts { account.yields_its_thing() }
+  require every user: Size? { have_accounts(lines_of(user, book, accounts), accounts) }
+  claim have_accounts(lines_in(steps), accounts) and have_accounts(yields_of(steps), accounts)
+
+  prove every step in steps { have_accounts(step.scaled.ingredients, accounts) } by {
+    prove every at, account in accounts {
+      if account.recipe is some(recipe) and step.scales(recipe) {
+        have_accounts(step.scaled.ingredients, accounts)
+      }
+    } by {
+      prove have_accounts(lines_of(at, book, accounts), accounts)
+    }
+  }
+}
