@@ -47,6 +47,10 @@ pub fn settle_all(pools: [Pool]) -> List<Outcome> {
     every use in pool.uses { use.user < at }
   }
 
+  proved require every at, pool in pools {
+    every use in pool.uses { use.user < at }
+  }
+
   claim result.size == pools.size
   claim every at, pool in pools { result[at].needed.value() == demand(pool, result) }
   claim every at, pool in pools {
