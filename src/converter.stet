@@ -122,6 +122,8 @@ pub fn Converter.learn(edit self, left: Amount, right: Amount) -> Bool {
   merged = @base(right.unit.measure)
   on_left = @in_base(left)
   on_right = @in_base(right)
+
+  // Comparing the two fractions is comparing what the two sides are worth.
   proof ratio.compare_alike(on_left.exact(), @worth(left), on_right.exact())
   proof ratio.compare_alike(on_right.exact(), @worth(right), @worth(left))
   if kept == merged { return on_left.equals(on_right) }

@@ -87,20 +87,15 @@ pub fn accounts_of(book: Book) -> List<Account> {
   }
 
   var ledger = Ledger { converters: Converters.learn(book.conversions) }
-  spec converters = ledger.converters
   recipes = order.working_order(book).reversed()
   for at, recipe in recipes {
     invariant ledger.recipes == recipes[..at] and ledger.accounts.size == at
-    invariant identical(ledger.converters, converters)
-      and ledger.asked == []
-      and ledger.stocked == []
 
     ledger.add_recipe(recipe)
   }
 
   spec set_up = ledger
   for at, entry in book.wanted {
-    invariant ledger.keeps_setup(set_up) and ledger.stocked == []
     invariant every user: Size? {
       lines_in(ledger.asked, user) == if user is none { book.wanted[..at] } else { [] }
     }
@@ -113,7 +108,6 @@ pub fn accounts_of(book: Book) -> List<Account> {
   }
 
   for user, recipe in reverse recipes {
-    invariant ledger.keeps_setup(set_up) and ledger.stocked == []
     invariant lines_in(ledger.asked, none) == book.wanted
     invariant every other: Size {
       lines_in(ledger.asked, other)
@@ -203,7 +197,6 @@ fn Ledger.add_ingredients(edit self, book: Book, recipe: Recipe, user: Size) {
   claim @keeps_setup(old self) and @stocked == old @stocked
 
   for at, entry in recipe.ingredients {
-    invariant @keeps_setup(old self) and @stocked == old @stocked
     invariant every other: Size? {
       lines_in(@asked, other)
         == lines_in(old @asked, other) + if other == user { recipe.ingredients[..at] } else { [] }

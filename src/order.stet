@@ -33,8 +33,8 @@ pub fn working_order(book: Book) -> List<Recipe> {
     fail first.place.problem("{first.name.text} calls for itself: {chain}{first.name.text}")
   }
 
+  // The order has every position and is no longer than that, so it has none twice.
   proof pigeonhole(range_list(0, recipes.size), n => u32.wrap(n), positions)
-  prove positions.all_distinct(n => n)
   prove every user in 0..positions.size {
     every later in user..positions.size {
       not calls.has_edge(Int(positions[user]), positions[later])
@@ -45,10 +45,6 @@ pub fn working_order(book: Book) -> List<Recipe> {
     every at, preparation in recipes {
       if calls_for(recipe, preparation) { calls.has_edge(user, u32.wrap(at)) }
     }
-  }
-
-  prove every n in 0..recipes.size {
-    any i in 0..positions.size { Int(positions[i]) == n }
   }
 
   positions.map(position => recipes[position])

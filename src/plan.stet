@@ -221,6 +221,7 @@ fn steps_for(accounts: [Account], outcomes: [Outcome], balances: [Balance]) -> L
 
   var steps = List<Step>()
   for at, account in reverse accounts {
+    // The steps so far are those of the accounts from here on.
     invariant are_steps_from(at, steps, accounts, outcomes)
 
     outcome = outcomes[at]

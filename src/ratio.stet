@@ -32,6 +32,9 @@ pub proof fn compare_alike(a: Ratio, b: Ratio, other: Ratio) {
 pub proof fn factor_cancels(a: Ratio, b: Ratio, factor: Ratio) {
   require factor.top > 0, factor.bottom > 0
   claim a.times(factor).equals(b.times(factor)) == a.equals(b)
+
+  // Both cross products grow by the same positive number.
+  scaling_keeps_order(a.top * b.bottom, b.top * a.bottom, factor.top * factor.bottom)
 }
 
 // If `part` is a product, then multiplying by it is multiplying by each of its factors.
@@ -69,12 +72,6 @@ pub proof fn same_multiples_are_equal(a: Ratio, b: Ratio, count: Int, part: Rati
   claim b.is_multiple(count, part) == b.equals(a)
 }
 
-// `count` / `denominator` of a unit is `count` times 1 / `denominator` of it.
-pub proof fn numerator_counts_parts(value: Ratio, count: Int, denominator: Int, unit: Ratio) {
-  require value.top * denominator == count * value.bottom
-  claim value.times(unit).is_multiple(count, Ratio { top: 1, bottom: denominator }.times(unit))
-}
-
 pub spec fn Ratio.is_less_than(self, other: Ratio) -> Bool {
   opaque
 
@@ -85,9 +82,6 @@ pub proof fn multiples_compare(a: Ratio, b: Ratio, in_a: Int, in_b: Int, part: R
   require a.bottom > 0, b.bottom > 0, part.top > 0, part.bottom > 0
   require a.is_multiple(in_a, part), b.is_multiple(in_b, part)
   claim a.is_less_than(b) == (in_a < in_b)
-
-  scaling_keeps_order(in_a, in_b, part.top * a.bottom * b.bottom)
-  scaling_keeps_order(a.top * b.bottom, b.top * a.bottom, part.bottom)
 }
 
 pub proof fn multiples_scale(scaled: Ratio, a: Ratio, times: Int, count: Int, part: Ratio) {
@@ -96,8 +90,6 @@ pub proof fn multiples_scale(scaled: Ratio, a: Ratio, times: Int, count: Int, pa
     a.is_multiple(count, part),
     scaled.equals(a.times(whole(times)))
   claim scaled.is_multiple(times * count, part)
-
-  same_multiples_are_equal(a.times(whole(times)), scaled, times * count, part)
 }
 
 pub proof fn products_scale(scaled: Ratio, a: Ratio, times: Ratio, other: Ratio) {

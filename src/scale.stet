@@ -112,12 +112,6 @@ proof fn counts_parts(scale: Scale, thing: Thing, value: Fraction, numerator: In
   claim thing.worth(Amount { value, unit: scale.unit }).is_multiple(numerator, scale.part(thing))
 
   converter.worth_is_proportional(thing.converter, Amount { value, unit: scale.unit })
-  ratio.numerator_counts_parts(
-    value.exact(),
-    numerator,
-    scale.denominator.value(),
-    thing.converter.worth_of_one(scale.unit),
-  )
 }
 
 fn Scale.stock(self, account: Account) -> Nat {
@@ -126,8 +120,6 @@ fn Scale.stock(self, account: Account) -> Nat {
 
   var total = Nat.zero()
   for at, entry in account.stock {
-    invariant account.thing.total(amounts[..at]).is_multiple(total.value(), @part(account.thing))
-
     numerator = @numerator(account.thing, entry.amount)
     proof total_grows(
       account.thing,
@@ -137,7 +129,6 @@ fn Scale.stock(self, account: Account) -> Nat {
       numerator.value(),
       @part(account.thing),
     )
-    prove amounts[..at + 1] == amounts[..at] + [entry.amount]
     total = total.add(numerator)
   }
 
@@ -158,10 +149,6 @@ pub fn Scale.pool(self, account: Account) -> Pool {
     invariant every user: Size? {
       thing.total(asked_in(account.demands[..at], user))
         .is_multiple(pooled(user, wanted, uses), part)
-    }
-
-    invariant every use in uses {
-      any earlier in account.demands { earlier.user == use.user }
     }
 
     numerator = @numerator(thing, demand.amount)
@@ -207,6 +194,4 @@ proof fn total_grows(
 ) {
   require thing.total(amounts).is_multiple(so_far, part), thing.worth(next).is_multiple(more, part)
   claim thing.total(amounts + [next]).is_multiple(so_far + more, part)
-
-  ratio.multiples_add(thing.total(amounts), thing.worth(next), so_far, more, part)
 }

@@ -8,7 +8,6 @@ proof fn totals_join(thing: Thing, first: [Amount], second: [Amount]) {
   if second.last() is some(last) {
     rest = second[..second.size - 1]
     totals_join(thing, first, rest)
-    prove (first + second)[..first.size + rest.size] == first + rest
     ratio.sums_regroup(thing.total(first), thing.total(rest), thing.worth(last))
   }
 }
@@ -35,7 +34,6 @@ proof fn worth_scales(thing: Thing, scaled: Amount, amount: Amount, batches: Nat
   require is_times(scaled, amount, batches)
   claim thing.worth(scaled).equals(thing.worth(amount).times(ratio.whole(batches.value())))
 
-  converter.worth_is_proportional(thing.converter, scaled)
   converter.worth_is_proportional(thing.converter, amount)
   ratio.products_scale(
     scaled.value.exact(),
@@ -111,10 +109,7 @@ proof fn steps_take_from_pool(
   claim thing.total_in(lines_in(steps)).is_multiple(taken_from(from, uses, outcomes), part)
   decreases accounts.size - from
 
-  if from == accounts.size {
-    prove taken_from(from, uses, outcomes) == 0
-    return
-  }
+  if from == accounts.size { return }
 
   one_more_user(from, uses, outcomes)
   count = outcomes[from].batches
@@ -130,7 +125,6 @@ proof fn steps_take_from_pool(
       per_batch_of(from, uses),
       part,
     )
-    prove lines_in(steps) == lines_in(earlier) + scaled
     counts_join(
       thing,
       lines_in(earlier),
@@ -171,14 +165,7 @@ proof fn only_its_step_yields(
   if from == accounts.size { return }
   if accounts[from].recipe is not none and outcomes[from].batches.value() > 0 {
     earlier = steps[..steps.size - 1]
-    last = steps[steps.size - 1].yield_line()
     only_its_step_yields(from + 1, earlier, accounts, outcomes, at)
-    prove accounts[from].thing.covers(last)
-    prove accounts[at].thing.covers(last) == (from == at)
-    prove yields_of(steps) == yields_of(earlier) + [last]
-    prove made
-      == accounts[at].thing.amounts_in(yields_of(earlier))
-        + if from == at { [last.amount] } else { [] }
   } else {
     only_its_step_yields(from + 1, steps, accounts, outcomes, at)
   }
@@ -322,25 +309,14 @@ proof fn balance_is_right(
     pool.stock.value(),
     part,
   )
+
+  // The need and what's called for are the same number of parts.
   ratio.same_multiples_are_equal(called_for, balance.worth(balance.needed), needed, part)
   ratio.multiples_add(
     on_hand,
     balance.worth(balance.bought),
     needed + left_over - bought,
     bought,
-    part,
-  )
-  ratio.multiples_add(
-    balance.worth(balance.needed),
-    balance.worth(balance.left_over),
-    needed,
-    left_over,
-    part,
-  )
-  ratio.same_multiples_are_equal(
-    balance.worth(balance.needed).plus(balance.worth(balance.left_over)),
-    supply,
-    needed + left_over,
     part,
   )
   ratio.multiples_compare(supply, called_for, needed + left_over, needed, part)

@@ -45,6 +45,7 @@ proof fn equals_stay_equal(
   require is_rebased(before, after, from, to, factor, b.unit.measure)
   claim after.equates(a, b)
 
+  // Both are multiplied by the same factor, or else neither is.
   if before.base(a.unit.measure) == from {
     by_factor = factor.exact()
     ratio.product_regroups(
@@ -98,6 +99,8 @@ proof fn sides_now_match(
   ratio.factor_cancels(on_right.exact(), before.worth(right), by_factor)
   prove by_factor.times(on_right.exact()) == on_right.exact().times(by_factor)
   ratio.compare_alike(on_right.exact().times(by_factor), on_left.exact(), scaled)
+
+  // So the right side, once scaled, is worth what the left side is.
   ratio.compare_alike(on_left.exact(), before.worth(left), scaled)
   ratio.compare_alike(after.worth(right), scaled, before.worth(left))
 }

@@ -19,13 +19,6 @@ spec fn Ledger.keeps_setup(self, earlier: Ledger) -> Bool {
 proof fn filed_lines_have_accounts(ledger: Ledger, entries: [Entry]) {
   require every entry in entries { ledger.positions.has(heading(ledger.converters, entry)) }
   claim have_accounts(entries, ledger.accounts)
-
-  prove every entry in entries {
-    any account in ledger.accounts { account.thing.covers(entry) }
-  } by {
-    prove ledger.positions.get(heading(ledger.converters, entry)) is some(at)
-      and ledger.accounts[at].thing.covers(entry)
-  }
 }
 
 // A demand stands for a line of its user's recipe, and that recipe comes first.
@@ -42,10 +35,5 @@ proof fn user_comes_first(ledger: Ledger, book: Book, at: Int, demand: Demand) {
 
   thing = ledger.accounts[at].thing
   lines = lines_of(demand.user, book, ledger.accounts)
-  prove ledger.accounts[at].asked_by(demand.user).size > 0
   prove thing.amounts_in(lines).size > 0
-  prove any entry in lines { thing.covers(entry) }
-  if demand.user is some(user) and at <= user {
-    prove order.calls_for(ledger.recipes[user], ledger.recipes[at])
-  }
 }

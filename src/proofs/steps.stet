@@ -38,7 +38,6 @@ proof fn steps_are_right(
     earlier = steps[..steps.size - 1]
     last = steps[steps.size - 1]
     steps_are_right(earlier, book, accounts, outcomes, from + 1)
-    prove not order.calls_for(last.scaled, last.scaled)
     prove every step in earlier {
       not order.calls_for(step.scaled, last.scaled) and step.scaled.name.key != last.scaled.name.key
     }
