@@ -72,6 +72,7 @@ test "a mistake is reported with its line" {
     ("stock\n figs: 2\n  sugar: 1", "f:3: nothing can be indented"),
     ("conversions\n 1 l = 1 kg", "f:2: expected a conversion"),
     ("conversions\n oil: 1 l", "f:2: expected a conversion"),
+    ("conversions\n oil: 0 l = 1 g", "f:2: this amount has to be more than zero"),
     ("conversions\n oil: 1 l = 0 g", "f:2: this amount has to be more than zero"),
   )
   expect complaint(text).first_bytes(start.size) == start

@@ -69,6 +69,11 @@ test "thirds and tenths add up exactly, so they cost no extra batch" {
   expect steps_of(start + " syrup: 3.000000000000000000001 cups") == ["4 x syrup = 4 cup from 4"]
 }
 
+test "a recipe that isn't made has no share in a preparation" {
+  spare = season + "recipe dip\n makes 1\n paste: 50 g\nwant\n paste: 0 g"
+  expect plan_of(spare).steps[0].shares == plan_of(season).steps[0].shares
+}
+
 test "things are listed by name, whatever their case" {
   stock = "stock\n Walnuts: 1\n salt: 1 g\n figs: 1\n Salt: 1 l"
   expect plan_of(stock).balances.map(b => b.name.text) == ["figs", "salt", "Salt", "Walnuts"]

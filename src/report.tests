@@ -265,3 +265,10 @@ test "purchases and needs are rounded up, what's on hand down, and recipes to th
 test "--exact rounds nothing anywhere on the page" (season: Season) {
   expect not season.printed().contains("about")
 }
+
+test "nothing is too small to be bought or left over" {
+  season = "recipe a\n makes 1.000000001 g\n saffron: 0.000000001 g\nwant\n a: 1 g"
+  printed = write(Plan.of(Book.read([("f", season)])), :kitchen)
+  expect rows_under("SHOPPING LIST", printed) == ["saffron  0.000000001 g"]
+  expect rows_under("LEFTOVERS", printed) == ["a  0.000000001 g"]
+}
