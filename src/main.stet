@@ -30,6 +30,19 @@ fn main() -> u8 {
   var files = List<(Text, Text)>()
   for file in options.files {
     contents = io.read_text(file.path()) catch e { return complain(2, e.unquoted()) }
+
+    // Its stock would count twice, and the family would run short.
+    for at, (_, earlier) in files {
+      if earlier != contents { continue }
+      is_repeat = io.is_same_file(options.files[at].path(), file.path()) catch e {
+        return complain(2, e.unquoted())
+      }
+
+      if is_repeat {
+        return complain(2, "{file.text()}: this file is named twice")
+      }
+    }
+
     files.push((file.text(), contents))
   }
 

@@ -123,6 +123,18 @@ test "a wrong command line or an unreadable file exits with 2" with scenarios {
   })
 }
 
+test "a file that's named twice is refused, but two that read alike both count" with scenarios {
+  with_tool(() => {
+    again = each("season", "./season")
+    expect run_command("season recipes {again}")
+      == CommandResult { exit_code: 2, stderr: "mouneh: {again}: this file is named twice\n" }
+
+    write_file("cellar", "stock\n  sugar: 100 g")
+    write_file("attic", "stock\n  sugar: 100 g")
+    expect run_command("recipes season cellar attic").stdout.contains("700 g in stock")
+  })
+}
+
 test "a file can't send commands to the terminal" with scenarios {
   with_tool(() => {
     write_file("in", "recipe a\u{1b}\n makes 1\n b\u{1b}: 1\n > \u{1b}[2J\nwant\n a\u{1b}: 1")
