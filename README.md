@@ -87,20 +87,35 @@ pepper paste  100 g
 
 ## What's proved, and what's tested
 
-Proved for every input, of the step that's given each thing's amounts and decides the batches:
+The proofs start from the recipes, conversions, wanted jars and stock as they were read, and end at
+the plan, in exact amounts, that's handed over for printing. These hold for every such plan
+(src/plan_rules.stet has their exact terms):
 
-- A thing's need is what's wanted plus what every batch that uses it calls for.
+- Each step is one of the family's recipes, made in one or more whole batches. Its yield and each of
+  its lines are exactly the batches times the recipe's amount.
+- No recipe has two steps, and a preparation's step comes before every step that calls for it.
+- Every line of stock, of jars wanted and of a step is counted once, and for its own thing. A
+  thing's need is what's wanted plus what the steps call for.
 - Stock, batches and purchases cover that need, and the difference is exactly the leftover.
 - No batch could be left out, nothing with a recipe is bought, and no more is bought than is lacking.
+- An ingredient crosses between two measures, such as weight and volume, just when a chain of its
+  own conversions links them. Each of those conversions holds exactly as it was given, and units of
+  one measure keep their sizes.
 
-Also proved:
+Also proved: multiplying and dividing fractions is exact, and rounding one goes the way that's asked,
+by less than one step. The proofs rely on the claims of Stet's libraries for big numbers and graphs.
 
-- An ingredient's converter crosses between two measures, such as weight and volume, just when the
-  conversions that it was given link them. The factor that it uses is only tested.
-- Multiplying and dividing fractions is exact, and rounding one goes the way that's asked, by less
-  than one step. That a common divisor goes in evenly is checked on every call, as is that nothing's
-  batches are decided before those of the recipes that use it.
+They don't say that a plan is always reached. A few things are checked on every run, and would stop
+the program with no plan, such as that a common divisor goes in evenly and that a thing's amounts
+convert to each other.
 
-Only tested: reading the files, matching names and conversions to things, the working order, scaling
-each recipe's lines, and printing. Generated seasons are compared with a separate model, and are
-"cooked" from the printed page to see that nothing runs short. A script runs 100,000 recipes.
+Only tested:
+
+- **Reading the files.** That covers their lines and numbers, which names match, and each unit's
+  spellings, measure and size.
+- **What's refused.** Good files get a plan, and a mistake is reported at its line.
+- **Printing.** That covers which unit a total is in, which way each figure is rounded, the line in
+  parentheses under a step's heading, and the notes.
+
+Generated seasons, with names in mixed case, are compared with a separate model, and are "cooked"
+from the page that `--exact` prints to see that nothing runs short. A script runs 100,000 recipes.
