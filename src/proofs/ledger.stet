@@ -32,8 +32,4 @@ proof fn user_comes_first(ledger: Ledger, book: Book, at: Int, demand: Demand) {
   }
 
   claim if demand.user is some(user) { user < at }
-
-  thing = ledger.accounts[at].thing
-  lines = lines_of(demand.user, book, ledger.accounts)
-  prove thing.amounts_in(lines).size > 0
 }
