@@ -215,7 +215,8 @@ proof fn pool_stands_for_lines(
   pool: Pool,
   part: Ratio,
 ) {
-  require 0 <= at < accounts.size == outcomes.size, part.top > 0, part.bottom > 0
+  require 0 <= at < accounts.size == outcomes.size, accounts.size <= Size.max_items()
+  require part.top > 0, part.bottom > 0
   require are_steps_from(0, steps, accounts, outcomes), are_in_order(accounts)
   require every other, account in accounts {
     account.has_its_recipe(book)

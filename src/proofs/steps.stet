@@ -47,6 +47,7 @@ proof fn steps_are_right(
 }
 
 proof fn step_lines_have_accounts(steps: [Step], book: Book, accounts: List<Account>) {
+  require accounts.size <= Size.max_items()
   require every step in steps {
     any at in 0..accounts.size { accounts[at].recipe is some(recipe) and step.scales(recipe) }
   }
