@@ -135,6 +135,14 @@ test "a file that's named twice is refused, but two that read alike both count" 
   })
 }
 
+test "a direction mark in a line's indentation doesn't move it to the outer recipe" with scenarios {
+  with_tool(() => {
+    filling = "  filling: 3 kg\n    makes 1 kg\n    salt: 1 g\n  \u{200f}  walnuts: 1 kg\n"
+    write_file("in", "recipe makdous\n  makes 1\n{filling}want\n  makdous: 1")
+    expect run_command("in").stdout.contains("SHOPPING LIST\n\nsalt     3 g\nwalnuts  3 kg\n")
+  })
+}
+
 test "a file can't send commands to the terminal" with scenarios {
   with_tool(() => {
     write_file("in", "recipe a\u{1b}\n makes 1\n b\u{1b}: 1\n > \u{1b}[2J\nwant\n a\u{1b}: 1")
