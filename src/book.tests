@@ -49,6 +49,39 @@ test "names match whatever their case, spacing and invisible marks" {
   expect show_all(stock) == "pâte rouge 1, pâte rouge 2"
 }
 
+const every_kind_of_line = nested + "\n\n" + """
+  # For this fall.
+  recipe: دبس رمان  # Thick.
+    makes 1½ l
+    رمان: ١٢ kg
+  conversions
+    pepper paste: 1 jar = 300 g
+  want:
+    makdous: 1 1/2 jars  # Or more.
+  stock
+    walnuts: 0.5 kg
+  """
+
+// The recipes of a book, with a mark taken out of their methods, which may keep it.
+fn recipes_without(mark: Str, book: Book) -> List<Recipe> {
+  book.recipes.values().map(recipe => {
+    method = recipe.method.map(line => unicode.words(line.replace(mark, "")).join(" "))
+    Recipe { ..recipe, method }
+  })
+}
+
+test "a character that can't be seen changes nothing, wherever it's put" {
+  mark = each("\u{200f}", "\u{61c}", "\u{2067}", "\u{200b}", "\u{200c}", "\u{ad}", "\u{feff}")
+  text = every_kind_of_line
+  plain = book_of(text)
+  for (at, _) in unicode.char_indices(text + "\n") {
+    marked = book_of(text[..at] + mark + text[at..])
+    expect recipes_without(mark, marked) == plain.recipes.values()
+    expect marked.conversions == plain.conversions
+    expect marked.wanted == plain.wanted and marked.stock == plain.stock
+  }
+}
+
 fn complaint(text: Str) -> Text {
   _ = book_of(text) catch problem { return problem.text() }
   "accepted"
