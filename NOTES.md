@@ -34,4 +34,5 @@
   Metric amounts move between g and kg, or ml and l, to suit their size.
 - Only the first mistake that's found is reported.
 - Lines end with LF or CR LF. Any other line break inside a line, such as a lone CR, is a mistake.
+- Invisible characters, such as the direction marks that editors put around Arabic, are ignored.
 - A file that's named twice on the command line is refused, since its stock would count twice.

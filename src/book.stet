@@ -164,7 +164,7 @@ fn read_conversion(line: Line) -> Conversion {
 }
 
 fn read_name(place: Place, typed: Str) -> Name {
-  text = unicode.words(visible(typed)).join(" ")
+  text = unicode.words(typed).join(" ")
   starts_well =
     text.char_list().first() is some(c) and (unicode.is_letter(c) or unicode.is_digit(c))
 
@@ -177,7 +177,7 @@ fn read_name(place: Place, typed: Str) -> Name {
 }
 
 fn read_amount(place: Place, text: Str) -> Amount {
-  Amount.parse(visible(text)) else fail place.problem(
+  Amount.parse(text) else fail place.problem(
     "`{unicode.trim(text)}` isn't an amount such as 3, 250 g, 1.5 kg or 1 1/2 cups"
   )
 }
@@ -186,14 +186,4 @@ fn read_positive_amount(place: Place, text: Str) -> Amount {
   amount = read_amount(place, text)
   if amount.value.is_zero() { fail place.problem("this amount has to be more than zero") }
   amount
-}
-
-// Drops invisible characters, such as the direction marks that editors put around Arabic.
-fn visible(text: Str) -> Text {
-  var shown = ""
-  for c in text.chars {
-    if not unicode.is_default_ignorable(c) { shown.push_char(c) }
-  }
-
-  shown
 }

@@ -1,4 +1,5 @@
-// Works out which line of a file is indented under which. Blank lines and comments are dropped.
+// Works out which line of a file is indented under which. Blank lines, comments and invisible
+// characters are dropped.
 import unicode
 import ./problem { Place }
 
@@ -6,18 +7,20 @@ import ./problem { Place }
 pub data Line { place: Place, text: Text, parent: Int?, has_children: Bool = false }
 
 // A line that the next one may be under or beside.
-type OpenLine { indent: Str, position: Int }
+type OpenLine { indent: Text, position: Int }
 
 pub fn read(file: Str, contents: Str) -> List<Line> {
   var lines = List<Line>(), open = List<OpenLine>()
   for index, raw in contents.lines() {
     place = Place { file, line: index + 1 }
-    (indent, rest) = unicode.split_prefix_where(raw, c => c.is_space())
+    shown = visible(raw)
+    (indent, rest) = unicode.split_prefix_where(shown, c => c.is_space())
     if has_odd_line_break(rest) {
       fail place.problem("this line has an unusual line break in it. Use an ordinary one")
     }
 
-    text = unicode.trim(without_comment(rest))
+    text =
+      unicode.trim(if rest.starts_with(">") { method_line(raw) } else { without_comment(rest) })
     if text.is_empty() { continue }
 
     // Indents are compared as text, so a tab is never taken for some number of spaces.
@@ -40,6 +43,16 @@ pub fn read(file: Str, contents: Str) -> List<Line> {
   lines
 }
 
+// Drops invisible characters, such as the direction marks that editors put around Arabic.
+fn visible(text: Str) -> Text {
+  var shown = ""
+  for c in text.chars {
+    if not unicode.is_default_ignorable(c) { shown.push_char(c) }
+  }
+
+  shown
+}
+
 // An editor may show these as the end of a line. What follows would look like a line of its own,
 // and yet be lost in a comment or in the method.
 fn has_odd_line_break(line: Str) -> Bool {
@@ -54,9 +67,11 @@ fn is_deeper(indent: Str, outer: Str) -> Bool {
   indent.size > outer.size and indent.starts_with(outer)
 }
 
-// A comment starts at a # that begins a word. A line of the method, after >, is kept whole.
+// The method has no comments, and keeps the invisible characters that join letters or emoji.
+fn method_line(raw: Str) -> Str { unicode.split_prefix_where(raw, c => c != '>').1 }
+
+// A comment starts at a # that begins a word.
 fn without_comment(text: Str) -> Str {
-  if text.starts_with(">") { return text }
   if text.starts_with("#") { return "" }
   text.cut_text(" #").0.cut_text("\t#").0
 }

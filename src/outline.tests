@@ -11,6 +11,11 @@ test "comments and blank lines are dropped, and still counted" {
   expect lines.map(line => "{line.place.line} {line.text}") == ["3 a", "5 > use sieve #2", "6 b"]
 }
 
+test "only the method keeps its invisible characters" {
+  lines = read("f", "a\u{200c}b\n \u{200f} > می\u{200c}پزد")
+  expect lines.map(line => line.text) == ["ab", "> می\u{200c}پزد"]
+}
+
 test "a line that lines up with nothing is refused" {
   expect read("f", " a") fails Problem { place: Place { line: 1, .. }, .. }
   expect read("f", "a\n    b\n  c") fails Problem { place: Place { line: 3, .. }, .. }
