@@ -143,6 +143,14 @@ test "a direction mark in a line's indentation doesn't move it to the outer reci
   })
 }
 
+test "a comment after a no-break space isn't part of a recipe's name" with scenarios {
+  with_tool(() => {
+    paste = "recipe paste\u{a0}# hot\n makes 1 kg\n peppers: 3 kg\n"
+    write_file("in", paste + "recipe makdous\n makes 1\n paste: 1 kg\nwant\n makdous: 1")
+    expect run_command("in").stdout.contains("SHOPPING LIST\n\npeppers  3 kg\n")
+  })
+}
+
 test "a file can't send commands to the terminal" with scenarios {
   with_tool(() => {
     write_file("in", "recipe a\u{1b}\n makes 1\n b\u{1b}: 1\n > \u{1b}[2J\nwant\n a\u{1b}: 1")
