@@ -82,6 +82,34 @@ test "a character that can't be seen changes nothing, wherever it's put" {
   }
 }
 
+// Returns the sample once for each line but the method's, with that line ending in `comment`.
+fn commented_books(comment: Str) -> List<Text> {
+  lines: List<Text> = every_kind_of_line.lines().map(line => line.cut('#').0.trim_end())
+  var books = List<Text>()
+  for at, line in lines {
+    if line.has('>') { continue }
+    var changed = copy lines
+    changed[at] += comment
+    books.push(changed.join("\n"))
+  }
+
+  books
+}
+
+test "a comment changes nothing, after any kind of space" {
+  space = each(" ", "\t", "\u{a0}", "\u{2009}", "\u{202f}", "\u{3000}", " \u{200f}")
+  for text in commented_books(space + each("#", "# hot", "#hot", "# salt: 1 kg", "#2")) {
+    expect book_of(text) == book_of(every_kind_of_line)
+  }
+}
+
+test "a comment with no space before it is never taken for anything else" {
+  for text in commented_books(each("#", "# hot", "#hot", "# salt: 1 kg")) {
+    book = book_of(text) catch _ { continue }
+    expect book == book_of(every_kind_of_line)
+  }
+}
+
 fn complaint(text: Str) -> Text {
   _ = book_of(text) catch problem { return problem.text() }
   "accepted"
