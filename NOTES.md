@@ -35,4 +35,5 @@
 - Only the first mistake that's found is reported.
 - Lines end with LF or CR LF. Any other line break inside a line, such as a lone CR, is a mistake.
 - Invisible characters, such as the direction marks that editors put around Arabic, are ignored.
+- A `#` inside a name is refused unless a digit follows it, since it may be a comment.
 - A file that's named twice on the command line is refused, since its stock would count twice.

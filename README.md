@@ -75,6 +75,8 @@ pepper paste  100 g
 - **Recipes** give the amounts for one batch. Lines after `>` are the method, and aren't scaled.
   Whatever has no recipe is bought.
 - **Names** may be in any script. Case and spacing don't matter, but the spelling has to match.
+- **Comments** run from a `#` that begins a word to the end of the line, except in the method. So
+  write a grade with no space, as in `bulgur#2`.
 - **Numbers** look like `3`, `1.5`, `1/3`, `1 1/2`, `1½` or `١٢`.
 - **Units** of weight are g, kg, oz and lb. Those of volume are ml, l, tsp (5 ml), tbsp (15 ml) and
   cup (240 ml). They can be spelled out. Any other word, such as `jars`, `heads` or `ratl`, is a unit

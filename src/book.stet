@@ -173,7 +173,16 @@ fn read_name(place: Place, typed: Str) -> Name {
     fail place.problem("expected a name that starts with a letter or a digit, and has no colon")
   }
 
+  // So would the comment in "pepper paste# hot". A grade, as in "bulgur#2", is part of the name.
+  if not text.split('#').list()[1..].all(rest => starts_with_digit(rest)) {
+    fail place.problem("a comment needs a space before its #")
+  }
+
   Name { text, key: NameKey { folded: unicode.name_key(text) } }
+}
+
+fn starts_with_digit(text: Str) -> Bool {
+  text.char_list().first() is some(c) and unicode.is_digit(c)
 }
 
 fn read_amount(place: Place, text: Str) -> Amount {

@@ -110,6 +110,8 @@ test "a comment with no space before it is never taken for anything else" {
   }
 }
 
+expect show_all(book_of("stock\n bulgur#2: 1 kg #coarse").stock) == "bulgur#2 1 kg"
+
 fn complaint(text: Str) -> Text {
   _ = book_of(text) catch problem { return problem.text() }
   "accepted"
@@ -120,6 +122,7 @@ test "a mistake is reported with its line" {
     ("jam: 2 jars", "f:1: expected `recipe NAME`"),
     ("recipe", "f:1: expected a name that starts"),
     ("recipe jam: 2 jars", "f:1: expected a name that starts"),
+    ("recipe jam# fig", "f:1: a comment needs a space before its #"),
     ("recipe jam\n figs: 1 kg", "f:1: the recipe for jam needs a line such as `makes"),
     ("recipe jam\n makes 1", "f:1: the recipe for jam has no ingredients"),
     ("recipe jam\n makes 0 jars", "f:2: this amount has to be more than zero"),

@@ -72,6 +72,11 @@ fn method_line(raw: Str) -> Str { unicode.split_prefix_where(raw, c => c != '>')
 
 // A comment starts at a # that begins a word.
 fn without_comment(text: Str) -> Str {
-  if text.starts_with("#") { return "" }
-  text.cut_text(" #").0.cut_text("\t#").0
+  var begins_word = true
+  for (at, c) in unicode.char_indices(text) {
+    if c == '#' and begins_word { return text[..at] }
+    begins_word = c.is_space()
+  }
+
+  text
 }
