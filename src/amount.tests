@@ -37,6 +37,10 @@ test "a doubtful amount is refused, not guessed at" {
   expect read(text) == "refused"
 }
 
+test "a digit after a fraction sign doesn't join its denominator" {
+  expect read(each("½1 kg", "½١ kg", "¼0 kg")) == "refused"
+}
+
 test "a mixed number reads back as it was written" (top: u64, bottom: u8) {
   value = Fraction.ratio(top, u64(bottom) + 1)
   expect parse_number(value.mixed_number()) == value
