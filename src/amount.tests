@@ -41,6 +41,38 @@ test "a digit after a fraction sign doesn't join its denominator" {
   expect read(each("½1 kg", "½١ kg", "¼0 kg")) == "refused"
 }
 
+// What README.md's ways of writing a number are worth, going by the shape of the text. In a shape,
+// n stands for a run of digits.
+fn model_number(typed: Str) -> Fraction? {
+  text = unicode.words(typed).join(" ").replace("٢", "2")
+  runs = unicode.split_where(text, c => not c.is_digit()).filter(run => not run.is_empty())
+  var shape = text.replace("0", "n").replace("1", "n").replace("2", "n")
+  while shape.contains("nn") { shape = shape.replace("nn", "n") }
+
+  n = runs.filter_map(run => run.to_u64())
+  scale = u64(10.pow(runs.last()?.size else 0))
+  match shape {
+    "n" => Fraction.ratio(n[0], 1)
+    ".n" => Fraction.ratio(n[0], scale)
+    "n.n" => Fraction.ratio(n[0] * scale + n[1], scale)
+    "n/n" if n[1] > 0 => Fraction.ratio(n[0], n[1])
+    "n n/n" if n[1] < n[2] => Fraction.ratio(n[0] * n[2] + n[1], n[2])
+    "¾" => Fraction.ratio(3, 4)
+    "n¾" | "n ¾" => Fraction.ratio(n[0] * 4 + 3, 4)
+    else => none
+  }
+}
+
+test "every short run of digits and signs is read at its worth, or else refused" {
+  var texts: List<Text> = [""]
+  for _ in 0..5 {
+    texts = texts.flat_map(text => ["0", "1", "٢", "¾", "/", ".", " "].map(next => text + next))
+  }
+
+  misread = texts.filter(text => Amount.parse(text)?.value != model_number(text))
+  expect misread.first_items(5).join("|") == ""
+}
+
 test "a mixed number reads back as it was written" (top: u64, bottom: u8) {
   value = Fraction.ratio(top, u64(bottom) + 1)
   expect parse_number(value.mixed_number()) == value
