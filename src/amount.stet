@@ -27,7 +27,8 @@ fn in_ascii(number: Str) -> Text {
     if unicode.digit_value(c) is some(digit) {
       ascii.add_int(digit)
     } else if c is '¼'..='¾' | '⅐'..='⅞' {
-      ascii.add(" " + unicode.nfkc("{c}").replace("\u{2044}", "/"))
+      // The spaces keep it apart from the digits on either side.
+      ascii.add(" " + unicode.nfkc("{c}").replace("\u{2044}", "/") + " ")
     } else if c == '\u{66b}' {
       ascii.push('.')  // The Arabic decimal separator.
     } else {
