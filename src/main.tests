@@ -151,6 +151,13 @@ test "a comment after a no-break space isn't part of a recipe's name" with scena
   })
 }
 
+test "a direction mark in the method isn't printed as a broken character" with scenarios {
+  with_tool(() => {
+    write_file("in", "recipe a\n makes 1\n b: 1\n > اسلق \u{200f}10 دقائق\nwant\n a: 1")
+    expect run_command("in").stdout.contains("   > اسلق 10 دقائق\n")
+  })
+}
+
 test "a file can't send commands to the terminal" with scenarios {
   with_tool(() => {
     write_file("in", "recipe a\u{1b}\n makes 1\n b\u{1b}: 1\n > \u{1b}[2J\nwant\n a\u{1b}: 1")
