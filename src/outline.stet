@@ -19,8 +19,8 @@ pub fn read(file: Str, contents: Str) -> List<Line> {
       fail place.problem("this line has an unusual line break in it. Use an ordinary one")
     }
 
-    text =
-      unicode.trim(if rest.starts_with(">") { method_line(raw) } else { without_comment(rest) })
+    content: Text = if rest.starts_with(">") { method_line(raw) } else { without_comment(rest) }
+    text = unicode.trim(content)
     if text.is_empty() { continue }
 
     // Indents are compared as text, so a tab is never taken for some number of spaces.
@@ -44,13 +44,15 @@ pub fn read(file: Str, contents: Str) -> List<Line> {
 }
 
 // Drops invisible characters, such as the direction marks that editors put around Arabic.
-fn visible(text: Str) -> Text {
-  var shown = ""
+fn visible(text: Str) -> Text { without(text, c => unicode.is_default_ignorable(c)) }
+
+fn without(text: Str, is_dropped: fn(Char) -> Bool) -> Text {
+  var kept = ""
   for c in text.chars {
-    if not unicode.is_default_ignorable(c) { shown.push_char(c) }
+    if not is_dropped(c) { kept.push_char(c) }
   }
 
-  shown
+  kept
 }
 
 // An editor may show these as the end of a line. What follows would look like a line of its own,
@@ -67,8 +69,12 @@ fn is_deeper(indent: Str, outer: Str) -> Bool {
   indent.size > outer.size and indent.starts_with(outer)
 }
 
-// The method has no comments, and keeps the invisible characters that join letters or emoji.
-fn method_line(raw: Str) -> Str { unicode.split_prefix_where(raw, c => c != '>').1 }
+// The method has no comments, and keeps the invisible characters that join letters or emoji. It
+// loses its direction marks, which would be printed as broken characters.
+fn method_line(raw: Str) -> Text {
+  (_, typed) = unicode.split_prefix_where(raw, c => c != '>')
+  without(typed, c => unicode.is_default_ignorable(c) and c.is_unsafe_to_print())
+}
 
 // A comment starts at a # that begins a word.
 fn without_comment(text: Str) -> Str {

@@ -11,7 +11,7 @@ test "comments and blank lines are dropped, and still counted" {
   expect lines.map(line => "{line.place.line} {line.text}") == ["3 a", "5 > use sieve #2", "6 b"]
 }
 
-test "only the method keeps its invisible characters" {
+test "only the method keeps the invisible characters that join letters" {
   lines = read("f", "a\u{200c}b\n \u{200f} > می\u{200c}پزد")
   expect lines.map(line => line.text) == ["ab", "> می\u{200c}پزد"]
 }
