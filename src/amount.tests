@@ -37,6 +37,8 @@ test "a doubtful amount is refused, not guessed at" {
   expect read(text) == "refused"
 }
 
+expect read("2 किलो") == "2|किलो"
+
 test "a digit after a fraction sign doesn't join its denominator" {
   expect read(each("½1 kg", "½١ kg", "¼0 kg")) == "refused"
 }
