@@ -39,6 +39,15 @@ test "a doubtful amount is refused, not guessed at" {
 
 expect read("2 किलो") == "2|किलो"
 
+// This tries the first and the last character of each of Unicode's ranges.
+test "a unit may hold any of Unicode's letters and marks" {
+  ranges = unicode.category_ranges(each("L", "M")) else panic("it's a category")
+  for code in ranges {
+    c = Char.of(u32(code)) else panic("a range ends at a character")
+    expect Amount.parse("2 x{c}")?.value == Fraction.ratio(2, 1)
+  }
+}
+
 test "a digit after a fraction sign doesn't join its denominator" {
   expect read(each("½1 kg", "½١ kg", "¼0 kg")) == "refused"
 }
