@@ -17,7 +17,9 @@ pub fn Amount.parse(text: Str) -> Amount? {
 
 // Digits and punctuation are left out, so that "2 x 500 g" isn't read as two of some new unit.
 fn is_part_of_unit(c: Char) -> Bool {
-  unicode.is_letter(c) or unicode.category(c) is :nonspacing_mark or c is '\'' | '\u{2019}'
+  unicode.is_letter(c)
+    or unicode.category(c) is :nonspacing_mark | :spacing_mark | :enclosing_mark
+    or c is '\'' | '\u{2019}'
 }
 
 // Rewrites Arabic digits, and signs such as ½, the way that `parse_number` reads them.
