@@ -1,6 +1,16 @@
 # Notes
 
 ## Open questions
+- **Should a name that nearly matches a recipe's get a warning?** Today it gets none. `peper paste`
+  inside a recipe is bought, and its peppers are left off the list. So is `rosewater` for `rose water`,
+  or `za’atar` for `za'atar`. A note could point these out, at the cost of some false alarms.
+- **Should a conversion for a name that no recipe mentions get a note, as stock does?** Today it's
+  unused without a word. The amounts that it was meant to join stay apart, so nothing runs short.
+- **Is `#2` a comment or a grade?** Taken as a comment after a space. So `bulgur #2: 1 kg` is refused,
+  and `tomatoes: 2 #10 cans` is read as 2 tomatoes. The alternative is that `#` before a digit
+  never starts a comment.
+- **Should a recipe that isn't made this year choose a total's unit?** Today it can, since the largest
+  use is that of one batch of any recipe. So 1 l of oil may be listed as 4 1/6 cups.
 - **Do jars in stock count toward the jars wanted?** Taken as yes: `want` is what should be on the
   shelf at the end, so wanting 12 jars with 2 in stock calls for 10 more.
 - **Is every recipe made in whole batches, or only a shared one?** Taken as every recipe. A family

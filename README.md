@@ -74,7 +74,9 @@ pepper paste  100 g
 
 - **Recipes** give the amounts for one batch. Lines after `>` are the method, and aren't scaled.
   Whatever has no recipe is bought.
-- **Names** may be in any script. Case and spacing don't matter, but the spelling has to match.
+- **Names** may be in any script. Case and extra spaces don't matter, but the spelling has to match:
+  `rose water` isn't `rosewater`, and accents, vowel marks and apostrophes count. A misspelled
+  preparation has no recipe, so it lands on the shopping list in place of its ingredients.
 - **Comments** run from a `#` that begins a word to the end of the line, except in the method. So
   write a grade with no space, as in `bulgur#2`.
 - **Numbers** look like `3`, `1.5`, `1/3`, `1 1/2`, `1½` or `١٢`.
@@ -82,8 +84,8 @@ pepper paste  100 g
   cup (240 ml). They can be spelled out. Any other word, such as `jars`, `heads` or `ratl`, is a unit
   of its own, and a bare number is a count.
 - **Conversions** are for one ingredient, work both ways, and chain. Without one, weight, volume,
-  counts and other units stay apart: something bought gets a line for each, stock that can't be
-  counted gets a note, and a preparation that doesn't convert to its yield is a mistake.
+  counts and other units stay apart: something bought gets a line for each, stock that would have
+  helped gets a note, and a preparation that doesn't convert to its yield is a mistake.
 - **Printed amounts** say "about" if they were rounded: up on the shopping list, down for leftovers,
   and to the nearest in recipes. `--exact` prints fractions, and rounds nothing.
 
@@ -113,8 +115,8 @@ convert to each other.
 
 Only tested:
 
-- **Reading the files.** That covers their lines and numbers, which names match, and each unit's
-  spellings, measure and size.
+- **Reading the files.** That covers their lines and numbers, which recipe a line belongs to, which
+  names match, and each unit's spellings, measure and size.
 - **What's refused.** Good files get a plan, and a mistake is reported at its line.
 - **Printing.** That covers which unit a total is in, which way each figure is rounded, the line in
   parentheses under a step's heading, and the notes.

@@ -4,8 +4,8 @@ import ./amount { Amount }
 import ./outline { Line }
 import ./problem { Place }
 
-// A name without its case or spacing. It has a type of its own, which only this module can make,
-// so that nothing can be filed or looked up under a name as it was typed.
+// A name without its case or extra spaces. It has a type of its own, which only this module can
+// make, so that nothing can be filed or looked up under a name as it was typed.
 pub type NameKey { pub readonly folded: Text }
 
 // Two names mean the same thing if they have the same `key`.
