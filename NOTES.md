@@ -11,12 +11,6 @@
   never starts a comment.
 - **Should a recipe that isn't made this year choose a total's unit?** Today it can, since the largest
   use is that of one batch of any recipe. So 1 l of oil may be listed as 4 1/6 cups.
-- **Do jars in stock count toward the jars wanted?** Taken as yes: `want` is what should be on the
-  shelf at the end, so wanting 12 jars with 2 in stock calls for 10 more.
-- **Is every recipe made in whole batches, or only a shared one?** Taken as every recipe. A family
-  that's happy to make half a batch can write the recipe at half its size.
-- **How large is a cup?** Taken as 240 ml, with a 15 ml tablespoon and a 5 ml teaspoon. A family
-  whose cup differs can give it another name, such as `glass`, and supply its conversion.
 
 ## Rules that must always hold
 1. We never run short: what's in stock, made and bought covers every recipe and every jar wanted.
@@ -29,6 +23,10 @@
 7. A line that can't be understood stops the plan, and we're told where it is.
 
 ## Other rules
+- Jars in stock count toward those wanted, so wanting 12 jars with 2 in stock calls for 10 more.
+- Every recipe is made in whole batches, shared or not. For half a batch, write it at half its size.
+- A cup is 240 ml. A family whose cup differs can give it another name, such as `glass`, and supply
+  its conversion.
 - Every recipe is checked, even one that isn't needed this year.
 - A recipe can't lead back to itself, even with some in stock. A starter needs a name of its own.
 - A name has one recipe at most, and only something with a recipe can be wanted.
