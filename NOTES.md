@@ -1,9 +1,6 @@
 # Notes
 
 ## Open questions
-- **Should a name that nearly matches a recipe's get a warning?** Today it gets none. `peper paste`
-  inside a recipe is bought, and its peppers are left off the list. So is `rosewater` for `rose water`,
-  or `za’atar` for `za'atar`. A note could point these out, at the cost of some false alarms.
 - **Should a conversion for a name that no recipe mentions get a note, as stock does?** Today it's
   unused without a word. The amounts that it was meant to join stay apart, so nothing runs short.
 - **Is `#2` a comment or a grade?** Taken as a comment after a space. So `bulgur #2: 1 kg` is refused,
@@ -21,6 +18,7 @@
 5. Weight never becomes volume, or volume weight, unless we gave that ingredient's conversion.
 6. A preparation comes before everything that it goes into.
 7. A line that can't be understood stops the plan, and we're told where it is.
+8. A note never changes what's made, bought or left over.
 
 ## Other rules
 - Jars in stock count toward those wanted, so wanting 12 jars with 2 in stock calls for 10 more.
@@ -45,3 +43,5 @@
 - Invisible characters, such as the direction marks that editors put around Arabic, are ignored.
 - A `#` inside a name is refused unless a digit follows it, since it may be a comment.
 - A file that's named twice on the command line is refused, since its stock would count twice.
+- In a near match, `٢` is the same digit as `2`, a stretched Arabic word is the same as a plain one,
+  and `œ` and `ß` count as two letters. The note spells the name as its first line on the list does.

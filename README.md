@@ -77,6 +77,12 @@ pepper paste  100 g
 - **Names** may be in any script. Case and extra spaces don't matter, but the spelling has to match:
   `rose water` isn't `rosewater`, and accents, vowel marks and apostrophes count. A misspelled
   preparation has no recipe, so it lands on the shopping list in place of its ingredients.
+- **Near matches** get a note: a name on the shopping list is compared with every recipe's, made or
+  not, by its letters and digits alone, ignoring case, accents and vowel marks. They nearly match if
+  they're then the same. If the recipe's name has five or more letters and digits, they also do if
+  one is added, dropped or changed, or two neighbors are swapped. A name gets one note, for the
+  recipe that sorts first. So two slips (`peper past`), or one in a short name (`jem` for `jam`),
+  get no note, and a different thing (`brine 3` beside `brine 1`) may get one.
 - **Comments** run from a `#` that begins a word to the end of the line, except in the method. So
   write a grade with no space, as in `bulgur#2`.
 - **Numbers** look like `3`, `1.5`, `1/3`, `1 1/2`, `1½` or `١٢`.
@@ -122,4 +128,5 @@ Only tested:
   parentheses under a step's heading, and the notes.
 
 Generated seasons, with names in mixed case, are compared with a separate model, and are "cooked"
-from the page that `--exact` prints to see that nothing runs short. A script runs 100,000 recipes.
+from the page that `--exact` prints to see that nothing runs short. The notes on near matches are
+compared with a plain reading of their rule. A script runs 100,000 recipes, each with its purchase.

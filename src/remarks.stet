@@ -1,19 +1,25 @@
-// Explains what the plan did with the stock, where that could come as a surprise.
+// Points out what could come as a surprise in a finished plan, or be a slip of the pen.
 import ./amount { Amount }
+import ./book { Name }
 import ./ledger
+import ./near_matches
 import ./plan { Balance, Plan }
 import ./wording { Style }
 
-pub fn about_stock(plan: Plan, style: Style) -> List<Text> {
+const spelling_question = "Is it spelled the same way?"
+
+pub fn about(plan: Plan, style: Style) -> List<Text> {
+  about_stock(plan, style) + about_purchases(plan)
+}
+
+fn about_stock(plan: Plan, style: Style) -> List<Text> {
   var remarks = List<Text>()
 
   // One name has several balances if it's measured in ways that don't convert.
   for namesakes in plan.balances.chunks_by(balance => balance.name.key.folded[..]) {
     name = namesakes[0].name
     if namesakes.all(balance => balance.role is :unused) {
-      remarks.push(
-        "{name.text} is in stock, but no recipe mentions it. Is it spelled the same way?"
-      )
+      remarks.push("{name.text} is in stock, but no recipe mentions it. {spelling_question}")
     }
 
     lacking = namesakes.find_where(balance => is_short(balance))
@@ -37,3 +43,25 @@ pub fn about_stock(plan: Plan, style: Style) -> List<Text> {
 fn is_short(balance: Balance) -> Bool { balance.stock.is_less_than(balance.needed) }
 
 fn has_spare_stock(balance: Balance) -> Bool { balance.needed.is_less_than(balance.stock) }
+
+// A misspelled preparation has no recipe, so it's bought and its ingredients aren't.
+fn about_purchases(plan: Plan) -> List<Text> {
+  var purchases = List<Name>(), recipes = List<Name>()
+  for balance in plan.balances {
+    if not balance.bought.is_zero() { purchases.push(balance.name) }
+    if balance.role is :preparation { recipes.push(balance.name) }
+  }
+
+  purchases.dedup_by(name => name.key.folded[..])
+
+  var remarks = List<Text>()
+  for at, found in near_matches.find(purchases, recipes) {
+    recipe = recipes[found else continue]
+    remarks.push(
+      "{purchases[at].text} is on the shopping list, but there's a recipe for {recipe.text}. "
+        + spelling_question
+    )
+  }
+
+  remarks
+}

@@ -14,7 +14,7 @@ pub fn write(plan: Plan, style: Style) -> Text {
     section("LEFTOVERS", leftovers(plan, style), if_empty: "Nothing will be left over."),
   ]
 
-  notes = remarks.about_stock(plan, style).map(remark => as_line("- {remark}"))
+  notes = remarks.about(plan, style).map(remark => as_line("- {remark}"))
   if not notes.is_empty() { sections.push("NOTES\n\n" + notes.join("")) }
   sections.join("\n")
 }

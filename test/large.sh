@@ -27,3 +27,24 @@ awk 'BEGIN {
 }' > nested
 "$PROGRAM" nested > out
 grep -qxF "r1000  1$(printf '%01000d' 0)" out
+
+# The next two take seconds. Comparing every pair of names, or writing out every slip of a long
+# one, would take far more than this minute of processor time.
+ulimit -t 60
+
+# 100,000 recipes, each with its own purchase, which is one slip away from its name.
+awk 'BEGIN {
+  for (i = 0; i < 100000; i++) {
+    print "recipe pepper paste " i "\n makes 1\n peper paste " i ": 1\nwant\n pepper paste " i ": 1"
+  }
+}' > misspelled
+"$PROGRAM" misspelled > out
+[ "$(grep -c 'is on the shopping list' out)" = 100000 ]
+grep -q '^- peper paste 54321 is .* a recipe for pepper paste 54321\.' out
+
+# Two names of half a million digits, with a swap in the middle.
+half=$(printf '%0250000d' 0)
+printf 'recipe %s\n makes 1\n %s: 1\nwant\n %s: 1\n' \
+  "${half}12$half" "${half}21$half" "${half}12$half" > long
+"$PROGRAM" long > out
+[ "$(grep -c 'is on the shopping list' out)" = 1 ]
