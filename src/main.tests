@@ -326,6 +326,53 @@ test "a misspelled name that isn't on the shopping list gets no note" with scena
   expect_page(text, expected)
 }
 
+test "a grade where a comment would begin is refused, with both ways out" with scenarios {
+  (line, text) = each(
+    (3, "recipe sauce\n  makes 4 jars\n  tomatoes: 2 #10 cans\nwant\n  sauce: 8 jars\n"),
+    (4, "recipe kishk\n  makes 1 kg\n  yogurt: 2 kg\n  #2 bulgur: 1 kg\nwant\n  kishk: 2 kg\n"),
+    (3, "recipe kishk\n  makes 1 kg\n  bulgur #2: 1 kg\nwant\n  kishk: 2 kg\n"),
+  )
+  stderr = "mouneh: book.txt:{line}: a # before a digit may be a grade or a comment. Write a grade "
+    + "as in `bulgur#2`, or put a space after the # for a comment\n"
+  with_tool(() => {
+    write_file("book.txt", text)
+    expect run_command("book.txt") == CommandResult { exit_code: 1, stderr }
+  })
+}
+
+test "a grade in a name, a comment or the method is left alone" with scenarios {
+  text = """
+    # 2027, with grade #2 bulgur
+    recipe kishk
+      makes 1 kg
+      bulgur#2: 1 kg  # 2 bags, not #3
+      yogurt: 2 kg #goat
+      > Soak the #2 bulgur overnight.
+    want
+      kishk: 2 kg
+    """
+  expected = """
+    WORKING ORDER
+
+    1. kishk: 2 batches, making 2 kg
+       (2 kg for the shelf)
+       bulgur#2  2 kg
+       yogurt    4 kg
+       > Soak the #2 bulgur overnight.
+
+    SHOPPING LIST
+
+    bulgur#2  2 kg
+    yogurt    4 kg
+
+    LEFTOVERS
+
+    Nothing will be left over.
+
+    """
+  expect_page(text, expected)
+}
+
 test "a file can't send commands to the terminal" with scenarios {
   with_tool(() => {
     write_file("in", "recipe a\u{1b}\n makes 1\n b\u{1b}: 1\n > \u{1b}[2J\nwant\n a\u{1b}: 1")
