@@ -117,6 +117,35 @@ fn complaint(text: Str) -> Text {
   "accepted"
 }
 
+test "a # and a digit that begin a word are refused, anywhere but in a comment or the method" {
+  grade = each(" ", "\t", "\u{a0}", " \u{200f}") + each("#2", "#10 cans", "#٢", "#\u{200f}2")
+  lines: List<Text> = every_kind_of_line.lines().map(line => "{line}")
+  for number, line in lines {
+    for (at, _) in unicode.char_indices(line + "\n") {
+      var changed = copy lines
+      changed[number].insert(at, grade)
+      expected = if line[..at].has('#') or line[..at].has('>') {
+        "accepted"
+      } else {
+        "f:{number + 1}: a # before a digit"
+      }
+
+      expect complaint(changed.join("\n")).first_bytes(expected.size) == expected
+    }
+  }
+}
+
+test "no digit of any script follows the # of a comment, even at the margin" {
+  ranges = unicode.category_ranges("Nd") else panic("it's a category")
+  for range in ranges.chunks(2) {
+    for code in range[0]..=range[1] {
+      digit = Char.of(u32(code)) else panic("a character")
+      expect complaint("#{digit}").starts_with("f:1: a # before a digit")
+      expect complaint("# {digit}") == "accepted"
+    }
+  }
+}
+
 test "a mistake is reported with its line" {
   (text, start) = each(
     ("jam: 2 jars", "f:1: expected `recipe NAME`"),
