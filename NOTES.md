@@ -3,9 +3,6 @@
 ## Open questions
 - **Should a conversion for a name that no recipe mentions get a note, as stock does?** Today it's
   unused without a word. The amounts that it was meant to join stay apart, so nothing runs short.
-- **Is `#2` a comment or a grade?** Taken as a comment after a space. So `bulgur #2: 1 kg` is refused,
-  and `tomatoes: 2 #10 cans` is read as 2 tomatoes. The alternative is that `#` before a digit
-  never starts a comment.
 - **Should a recipe that isn't made this year choose a total's unit?** Today it can, since the largest
   use is that of one batch of any recipe. So 1 l of oil may be listed as 4 1/6 cups.
 
@@ -19,6 +16,7 @@
 6. A preparation comes before everything that it goes into.
 7. A line that can't be understood stops the plan, and we're told where it is.
 8. A note never changes what's made, bought or left over.
+9. A `#` with a digit straight after it never begins a comment.
 
 ## Other rules
 - Jars in stock count toward those wanted, so wanting 12 jars with 2 in stock calls for 10 more.

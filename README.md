@@ -83,8 +83,9 @@ pepper paste  100 g
   one is added, dropped or changed, or two neighbors are swapped. A name gets one note, for the
   recipe that sorts first. So two slips (`peper past`), or one in a short name (`jem` for `jam`),
   get no note, and a different thing (`brine 3` beside `brine 1`) may get one.
-- **Comments** run from a `#` that begins a word to the end of the line, except in the method. So
-  write a grade with no space, as in `bulgur#2`.
+- **Comments** run from a `#` that begins a word to the end of the line, except in the method. A
+  digit straight after that `#`, in any script, is a mistake. Write a grade with no space before it,
+  as in `bulgur#2`, and a comment with a space after it, as in `# 2 jars`.
 - **Numbers** look like `3`, `1.5`, `1/3`, `1 1/2`, `1½` or `١٢`.
 - **Units** of weight are g, kg, oz and lb. Those of volume are ml, l, tsp (5 ml), tbsp (15 ml) and
   cup (240 ml). They can be spelled out. Any other word, such as `jars`, `heads` or `ratl`, is a unit

@@ -1,7 +1,7 @@
 // What the family's files say: recipes, conversions, the jars wanted and the stock on hand.
 import unicode
 import ./amount { Amount }
-import ./outline { Line }
+import ./outline { Line, starts_with_digit }
 import ./problem { Place }
 
 // A name without its case or extra spaces. It has a type of its own, which only this module can
@@ -179,10 +179,6 @@ fn read_name(place: Place, typed: Str) -> Name {
   }
 
   Name { text, key: NameKey { folded: unicode.name_key(text) } }
-}
-
-fn starts_with_digit(text: Str) -> Bool {
-  text.char_list().first() is some(c) and unicode.is_digit(c)
 }
 
 fn read_amount(place: Place, text: Str) -> Amount {

@@ -98,7 +98,9 @@ fn commented_books(comment: Str) -> List<Text> {
 
 test "a comment changes nothing, after any kind of space" {
   space = each(" ", "\t", "\u{a0}", "\u{2009}", "\u{202f}", "\u{3000}", " \u{200f}")
-  for text in commented_books(space + each("#", "# hot", "#hot", "# salt: 1 kg", "#2")) {
+  for text in commented_books(
+    space + each("#", "# hot", "#hot", "# salt: 1 kg", "# 2", "# not #2")
+  ) {
     expect book_of(text) == book_of(every_kind_of_line)
   }
 }

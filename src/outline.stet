@@ -19,7 +19,12 @@ pub fn read(file: Str, contents: Str) -> List<Line> {
       fail place.problem("this line has an unusual line break in it. Use an ordinary one")
     }
 
-    content: Text = if rest.starts_with(">") { method_line(raw) } else { without_comment(rest) }
+    content: Text = if rest.starts_with(">") {
+      method_line(raw)
+    } else {
+      without_comment(place, rest)
+    }
+
     text = unicode.trim(content)
     if text.is_empty() { continue }
 
@@ -76,13 +81,28 @@ fn method_line(raw: Str) -> Text {
   without(typed, c => unicode.is_default_ignorable(c) and c.is_unsafe_to_print())
 }
 
-// A comment starts at a # that begins a word.
-fn without_comment(text: Str) -> Str {
+// A comment starts at a # that begins a word. One with a digit after it may be a grade instead, as
+// in "2 #10 cans", and either guess could leave the family short.
+fn without_comment(place: Place, text: Str) -> Str {
   var begins_word = true
   for (at, c) in unicode.char_indices(text) {
-    if c == '#' and begins_word { return text[..at] }
+    if c == '#' and begins_word {
+      if starts_with_digit(text[at + 1..]) {
+        fail place.problem(
+          "a # before a digit may be a grade or a comment. Write a grade as in `bulgur#2`, "
+            + "or put a space after the # for a comment"
+        )
+      }
+
+      return text[..at]
+    }
+
     begins_word = c.is_space()
   }
 
   text
+}
+
+pub fn starts_with_digit(text: Str) -> Bool {
+  text.char_list().first() is some(c) and unicode.is_digit(c)
 }
