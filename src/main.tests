@@ -373,6 +373,56 @@ test "a grade in a name, a comment or the method is left alone" with scenarios {
   expect_page(text, expected)
 }
 
+test "notes on stock come first, then those on purchases, then those on conversions"
+    with scenarios {
+  text = """
+    recipe turnips
+      makes 2 jars
+      salt: 30 g
+      salt: 1 cup
+      brin: 1 l
+    recipe brine
+      makes 1 l
+      vinegar: 250 ml
+    conversions
+      Slat: 1 cup = 280 g
+      slat: 1 bag = 1 kg
+      beets: 1 bunch = 500 g
+    want
+      turnips: 2 jars
+    stock
+      sumac: 100 g
+    """
+  expected = """
+    WORKING ORDER
+
+    1. turnips: 1 batch, making 2 jars
+       (2 jars for the shelf)
+       salt  30 g
+       salt  1 cup
+       brin  1 l
+
+    SHOPPING LIST
+
+    brin  1 l
+    salt  30 g
+    salt  1 cup
+
+    LEFTOVERS
+
+    sumac  100 g
+
+    NOTES
+
+    - sumac is in stock, but no recipe mentions it. Is it spelled the same way?
+    - brin is on the shopping list, but there's a recipe for brine. Is it spelled the same way?
+    - beets has a conversion, but no recipe mentions it. Is it spelled the same way?
+    - Slat has a conversion, but no recipe mentions it. Is it spelled the same way?
+
+    """
+  expect_page(text, expected)
+}
+
 test "a file can't send commands to the terminal" with scenarios {
   with_tool(() => {
     write_file("in", "recipe a\u{1b}\n makes 1\n b\u{1b}: 1\n > \u{1b}[2J\nwant\n a\u{1b}: 1")
