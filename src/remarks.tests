@@ -103,3 +103,58 @@ test "a purchase gets a note just if it nearly matches a recipe, made or not" (
       + "Is it spelled the same way?"
   })
 }
+
+// Each is named for the only place, outside `conversions`, where `mentions` has it.
+table Mention | is_in_a_recipe: Bool {
+  made        | true
+  unmade      | true
+  nested      | true
+  bought      | true
+  unbought    | true
+  stocked     | false
+  method      | false
+  absent      | false
+}
+
+const mentions = """
+  recipe made
+    makes 1
+    bought: 1 g
+    > method
+  recipe unmade
+    makes 1
+    nested: 1
+      makes 1
+      unbought: 1 g
+  want
+    made: 1
+  stock
+    stocked: 1 g
+  conversions
+
+  """
+
+test "each name with a conversion is in a recipe, or else gets one note" (
+  given: List<(Mention, Bool)>,
+) {
+  typed: List<Text> = given.map(((mention, is_upper)) => if is_upper {
+    mention.name.upper_ascii()
+  } else {
+    mention.name
+  })
+
+  text = mentions + typed.map(name => "  {name}: 1 bag = 1 sack\n").join("")
+
+  var expected: List<Text> = [
+    "stocked is in stock, but no recipe mentions it. Is it spelled the same way?",
+  ]
+  for mention in Mention.all.sorted_by(mention => mention.name) {
+    if not mention.is_in_a_recipe and given.find_where(line => line.0 == mention) is some(first) {
+      expected.push(
+        "{typed[first]} has a conversion, but no recipe mentions it. Is it spelled the same way?"
+      )
+    }
+  }
+
+  expect notes_on(text) == expected
+}
