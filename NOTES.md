@@ -1,8 +1,6 @@
 # Notes
 
 ## Open questions
-- **Should a conversion for a name that no recipe mentions get a note, as stock does?** Today it's
-  unused without a word. The amounts that it was meant to join stay apart, so nothing runs short.
 - **Should a recipe that isn't made this year choose a total's unit?** Today it can, since the largest
   use is that of one batch of any recipe. So 1 l of oil may be listed as 4 1/6 cups.
 
@@ -43,3 +41,5 @@
 - A file that's named twice on the command line is refused, since its stock would count twice.
 - In a near match, `٢` is the same digit as `2`, a stretched Arabic word is the same as a plain one,
   and `œ` and `ß` count as two letters. The note spells the name as its first line on the list does.
+- The notes on stock come first, then those on near matches, then those on conversions. Each kind is
+  sorted by name, as the shopping list is. Notes don't change the exit code.

@@ -2,9 +2,13 @@
 import ./book { Book }
 import ./plan { Plan }
 import ./report
+import ./wording { Style }
 
 // The page that's printed for a book in one file.
-pub fn page_of(text: Str) -> Text { report.write(Plan.of(Book.read([("f", text)])), :kitchen) }
+pub fn page_of(text: Str, style: Style = :kitchen) -> Text {
+  book = Book.read([("f", text)])
+  report.write(book, Plan.of(book), style)
+}
 
 pub fn notes_on(text: Str) -> List<Text> {
   page_of(text).lines().filter_map(line => line.strip_prefix("- ").map(note => "{note}"))

@@ -7,6 +7,7 @@ import system
 import ./book { Book }
 import ./plan { Plan }
 import ./report
+import ./wording { Style }
 
 // Scales nested recipes to whole batches, and prints a working order, a shopping list and the
 // leftovers. Between them, the files hold `recipe NAME`, `conversions`, `want` and `stock`
@@ -22,6 +23,11 @@ Options is cli.Cli { files as "FILE" }
 
 fn complain(exit_code: u8, message: Str) -> u8 {
   io.report(exit_code, "mouneh: {system.unquoted_line(message)}")
+}
+
+fn page_for(files: [(Text, Text)], style: Style) -> Text {
+  book = Book.read(files)
+  report.write(book, Plan.of(book), style)
 }
 
 fn main() -> u8 {
@@ -46,8 +52,8 @@ fn main() -> u8 {
     files.push((file.text(), contents))
   }
 
-  plan = Plan.of(Book.read(files)) catch problem { return complain(1, problem.text()) }
-  text = report.write(plan, if options.exact { :exact } else { :kitchen })
+  style: Style = if options.exact { :exact } else { :kitchen }
+  text = page_for(files, style) catch problem { return complain(1, problem.text()) }
   io.with_stdout(add => add(text)) catch e { return complain(3, "the output is incomplete: {e}") }
 
   0

@@ -444,10 +444,10 @@ test "damaged input gives a plan or a problem, and never a panic" (position: u16
   var input = concat([recipes, "\n", season])
   index = Int(position) % input.size
   if new_byte is some(byte) { input[index] = byte } else { input.truncate(index) }
-  plan = Plan.of(Book.read([("f", input.utf8_lossy())])) catch problem {
+  page = page_for([("f", input.utf8_lossy())], :kitchen) catch problem {
     expect problem.place.line >= 1
     return
   }
 
-  expect report.write(plan, :kitchen).contains("LEFTOVERS")
+  expect page.contains("LEFTOVERS")
 }

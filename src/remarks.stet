@@ -1,6 +1,6 @@
 // Points out what could come as a surprise in a finished plan, or be a slip of the pen.
 import ./amount { Amount }
-import ./book { Name }
+import ./book { Book, Name, NameKey }
 import ./ledger
 import ./near_matches
 import ./plan { Balance, Plan }
@@ -8,8 +8,8 @@ import ./wording { Style }
 
 const spelling_question = "Is it spelled the same way?"
 
-pub fn about(plan: Plan, style: Style) -> List<Text> {
-  about_stock(plan, style) + about_purchases(plan)
+pub fn about(book: Book, plan: Plan, style: Style) -> List<Text> {
+  about_stock(plan, style) + about_purchases(plan) + about_conversions(book)
 }
 
 fn about_stock(plan: Plan, style: Style) -> List<Text> {
@@ -64,4 +64,20 @@ fn about_purchases(plan: Plan) -> List<Text> {
   }
 
   remarks
+}
+
+fn about_conversions(book: Book) -> List<Text> {
+  var unused = Map<NameKey, Name>()
+  for conversion in book.conversions {
+    _ = unused.get_or_insert(conversion.name.key, conversion.name)
+  }
+
+  for key, recipe in book.recipes {
+    unused.swap_remove(key)
+    for entry in recipe.ingredients { unused.swap_remove(entry.name.key) }
+  }
+
+  unused.values().sorted_by(name => name.key.folded[..]).map(name => {
+    "{name.text} has a conversion, but no recipe mentions it. {spelling_question}"
+  })
 }

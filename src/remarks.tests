@@ -1,4 +1,3 @@
-import ./book { Book }
 import ./helpers { nearly_matches, notes_on }
 
 const pickles = """
@@ -11,9 +10,7 @@ const pickles = """
 
   """
 
-fn remarks_on(stock: Str) -> List<Text> {
-  about_stock(Plan.of(Book.read([("f", pickles + stock)])), :kitchen)
-}
+fn remarks_on(stock: Str) -> List<Text> { notes_on(pickles + stock) }
 
 test "stock that's simply used needs no remark" {
   expect remarks_on(each("", " salt: 1 cup", " salt: 1 tsp\n pickles: 1 jar")) == []

@@ -2,19 +2,20 @@
 import printf
 import unicode
 import ./amount { Amount }
+import ./book { Book }
 import ./fraction { Fraction, Rounding }
 import ./plan { Balance, Plan, Step }
 import ./remarks
 import ./wording { Style }
 
-pub fn write(plan: Plan, style: Style) -> Text {
+pub fn write(book: Book, plan: Plan, style: Style) -> Text {
   var sections: List<Text> = [
     section("WORKING ORDER", working_order(plan, style), if_empty: "Nothing to prepare."),
     section("SHOPPING LIST", shopping_list(plan, style), if_empty: "Nothing to buy."),
     section("LEFTOVERS", leftovers(plan, style), if_empty: "Nothing will be left over."),
   ]
 
-  notes = remarks.about(plan, style).map(remark => as_line("- {remark}"))
+  notes = remarks.about(book, plan, style).map(remark => as_line("- {remark}"))
   if not notes.is_empty() { sections.push("NOTES\n\n" + notes.join("")) }
   sections.join("\n")
 }

@@ -1,6 +1,6 @@
 // Generates a season, and checks its printed plan against a model that shares no code with the
 // program. The model counts in twelfths of a gram, which every generated amount is a multiple of.
-import ./book { Book }
+import ./helpers { page_of }
 
 // A recipe may call for any later thing. The last two are bought, and oil has no conversions.
 type Thing = makdous | filling | paste | brine | salt | oil
@@ -152,7 +152,7 @@ fn rows_under(title: Str, printed: Str) -> List<Text> {
   rows
 }
 
-fn Season.printed(self) -> Text { write(Plan.of(Book.read([("f", @text())])), :exact) }
+fn Season.printed(self) -> Text { page_of(@text(), :exact) }
 
 test "the printed plan matches the model" (season: Season) {
   printed = season.printed()
@@ -208,7 +208,7 @@ fn page_in_thirds(third: Str, rest: Str) -> Text {
       sugar: 150 {third} ml
       syrup: 1 kg
     """
-  write(Plan.of(Book.read([("f", season)])), :kitchen)
+  page_of(season)
 }
 
 test "purchases and needs are rounded up, what's on hand down, and recipes to the nearest" {
@@ -276,13 +276,13 @@ test "no invisible character is printed as a broken one, whichever line it's on"
   }
 
   season = "recipe a*\n makes 1 tin*\n b*: 1 ratl*\n > Boil*.\nwant\n a*: 1 tin\nstock\n c*: 1"
-  printed = write(Plan.of(Book.read([("f", season.replace("*", marks))])), :kitchen)
+  printed = page_of(season.replace("*", marks))
   expect printed.contains("> Boil") and printed.count("\u{fffd}") == 0
 }
 
 test "nothing is too small to be bought or left over" {
   season = "recipe a\n makes 1.000000001 g\n saffron: 0.000000001 g\nwant\n a: 1 g"
-  printed = write(Plan.of(Book.read([("f", season)])), :kitchen)
+  printed = page_of(season)
   expect rows_under("SHOPPING LIST", printed) == ["saffron  0.000000001 g"]
   expect rows_under("LEFTOVERS", printed) == ["a  0.000000001 g"]
 }
