@@ -423,6 +423,38 @@ test "notes on stock come first, then those on purchases, then those on conversi
   expect_page(text, expected)
 }
 
+test "a recipe that isn't made doesn't pick a total's unit" with scenarios {
+  text = """
+    recipe olives
+      makes 2 jars
+      olive oil: 5 cups
+    recipe makdous
+      makes 4 jars
+      olive oil: 1 l
+      olive oil: 2 tbsp
+    want
+      makdous: 4 jars
+    """
+  expected = """
+    WORKING ORDER
+
+    1. makdous: 1 batch, making 4 jars
+       (4 jars for the shelf)
+       olive oil  1 l
+       olive oil  2 tbsp
+
+    SHOPPING LIST
+
+    olive oil  1.03 l
+
+    LEFTOVERS
+
+    Nothing will be left over.
+
+    """
+  expect_page(text, expected)
+}
+
 test "a file can't send commands to the terminal" with scenarios {
   with_tool(() => {
     write_file("in", "recipe a\u{1b}\n makes 1\n b\u{1b}: 1\n > \u{1b}[2J\nwant\n a\u{1b}: 1")

@@ -83,3 +83,9 @@ test "a thing that isn't in stock is bought in the unit of its largest use" {
   expect balances_of("recipe a\n makes 1\n oil: 2 tbsp\n oil: 1 l\n oil: 5 ml\nwant\n a: 1")[1]
     == "oil (l) 1 7/200, 0, 1 7/200, 0"
 }
+
+test "a recipe that isn't made doesn't settle a tie, by pulling another forward in the order" {
+  made = "recipe a\n makes 1\n oil: 1 cup\nrecipe b\n makes 1\n oil: 240 ml\nwant\n a: 1\n b: 1"
+  expect balances_of(made)[2] == "oil (cup) 2, 0, 2, 0"
+  expect balances_of("recipe z\n makes 1\n b: 1\n" + made)[2] == "oil (cup) 2, 0, 2, 0"
+}
