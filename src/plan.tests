@@ -1,3 +1,5 @@
+import ./helpers { page_of }
+
 fn plan_of(text: Str) -> Plan { Plan.of(Book.read([("f", text)])) }
 
 fn show(amount: Amount) -> Text {
@@ -88,4 +90,71 @@ test "a recipe that isn't made doesn't settle a tie, by pulling another forward 
   made = "recipe a\n makes 1\n oil: 1 cup\nrecipe b\n makes 1\n oil: 240 ml\nwant\n a: 1\n b: 1"
   expect balances_of(made)[2] == "oil (cup) 2, 0, 2, 0"
   expect balances_of("recipe z\n makes 1\n b: 1\n" + made)[2] == "oil (cup) 2, 0, 2, 0"
+}
+
+// Several of these are equally large, so that ties are common.
+table Pour | text: Str | ml: Int | unit: Str {
+  cup      | "1 cup"   | 240     | "cup"
+  spoons   | "16 tbsp" | 240     | "tbsp"
+  metric   | "240 ml"  | 240     | "ml"
+  liter    | "1 l"     | 1000    | "l"
+  dash     | "1 tsp"   | 5       | "tsp"
+}
+
+type Fate = unwanted | wanted | in_stock
+type Pours = List<Pour> where it.size <= 2
+
+// A card can only call for later ones, but `page` puts it anywhere in the book.
+type Card { fate: Fate, oil: Pours, calls: [Bool; 5], page: u8 }
+
+fn is_made(cards: [Card], at: Int) -> Bool {
+  if cards[at].fate is not :unwanted { return cards[at].fate is :wanted }
+  for user in 0..at {
+    if cards[user].calls[at] and is_made(cards, user) { return true }
+  }
+
+  false
+}
+
+// With `only_made`, a recipe that isn't made is left out, or if it's in stock, its lines are.
+fn book_text(cards: [Card], only_made: Bool) -> Text {
+  var text = ""
+  for at in List.filled_by(cards.size, at => at).sorted_by(at => cards[at].page) {
+    card = cards[at]
+    is_whole = not only_made or is_made(cards, at)
+    if not is_whole and card.fate is :unwanted { continue }
+    if card.fate is not :unwanted { text.add("want\n r{at}: {at + 1}\n") }
+    if card.fate is :in_stock { text.add("stock\n r{at}: 1000\n") }
+
+    text.add("recipe r{at}\n makes 1\n water: 1\n")
+    if not is_whole { continue }
+    for pour in card.oil { text.add(" oil: {pour.text}\n") }
+
+    for later in at + 1..cards.size {
+      if card.calls[later] { text.add(" r{later}: 1\n") }
+    }
+  }
+
+  text
+}
+
+fn after_the_steps(text: Str) -> Text {
+  page_of(text).cut_text("SHOPPING LIST").1 else panic("every page has a shopping list")
+}
+
+test "the recipes that aren't made change nothing that's bought or left over" (cards: [Card; 5]) {
+  expect after_the_steps(book_text(cards, only_made: false))
+    == after_the_steps(book_text(cards, only_made: true))
+}
+
+fn number_of(step: Step) -> Int {
+  step.scaled.name.text.trim_prefix("r").to_int() else panic("a card's name has its number")
+}
+
+test "the unit is that of the first largest use in one batch of what's made" (cards: [Card; 5]) {
+  steps = plan_of(book_text(cards, only_made: true)).steps
+  pours = steps.flat_map(step => cards[number_of(step)].oil)
+  if pours.is_empty() { return }
+  largest = pours.sorted_by(pour => -pour.ml)[0]
+  expect balances_of(book_text(cards, only_made: false))[0].starts_with("oil ({largest.unit})")
 }
