@@ -1,8 +1,11 @@
 # Notes
 
 ## Open questions
-- **Should a recipe that isn't made this year choose a total's unit?** Today it can, since the largest
-  use is that of one batch of any recipe. So 1 l of oil may be listed as 4 1/6 cups.
+- **Should the yield of a recipe that isn't made still pick the unit of its own stock?** Taken as yes,
+  since the yield "still comes before" the largest use. It's the one exception to rule 10: with
+  `makes 1 kg`, 2 lb of jam in stock is left over as about 907 g. The alternative is the stock's unit.
+- **Should a recipe that isn't made have any say in how the page is laid out?** It still can change
+  the order of the steps and of one name's lines, and whether the list says `Salt` or `salt`.
 
 ## Rules that must always hold
 1. We never run short: what's in stock, made and bought covers every recipe and every jar wanted.
@@ -15,6 +18,8 @@
 7. A line that can't be understood stops the plan, and we're told where it is.
 8. A note never changes what's made, bought or left over.
 9. A `#` with a digit straight after it never begins a comment.
+10. A recipe that isn't made this year changes no amount or unit in the plan, except that its own
+    stock is shown in its yield's unit.
 
 ## Other rules
 - Jars in stock count toward those wanted, so wanting 12 jars with 2 in stock calls for 10 more.
@@ -32,8 +37,10 @@
   jar, pinch, sack and tin. Any other unit of the family's has to be spelled alike, case included.
 - Purchases aren't rounded to whole things or packets, so the list may say 2 1/2 heads of garlic.
 - Leftovers include stock that wasn't touched, and jars beyond those wanted.
-- Totals are in the unit of the yield, or else of the first stock line, or else of the largest use.
-  Metric amounts move between g and kg, or ml and l, to suit their size.
+- Totals are in the unit of the yield, or else of the first stock line, or else of the largest use in
+  one batch of a recipe that's made this year. A tie goes to the use that would come first in the
+  working order if the book had only those recipes.
+- Metric amounts move between g and kg, or ml and l, to suit their size.
 - Only the first mistake that's found is reported.
 - Lines end with LF or CR LF. Any other line break inside a line, such as a lone CR, is a mistake.
 - Invisible characters, such as the direction marks that editors put around Arabic, are ignored.

@@ -131,4 +131,6 @@ Only tested:
 
 Generated seasons, with names in mixed case, are compared with a separate model, and are "cooked"
 from the page that `--exact` prints to see that nothing runs short. The notes on near matches are
-compared with a plain reading of their rule. A script runs 100,000 recipes, each with its purchase.
+compared with a plain reading of their rule. Books are planned with and without the recipes that
+aren't made, to see that those change nothing that's bought or left over. A script runs 100,000
+recipes, each with its own purchase.

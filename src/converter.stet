@@ -87,6 +87,7 @@ fn Converter.in_base(self, amount: Amount) -> Fraction {
 pub fn Converter.convert(self, amount: Amount, unit: Unit) -> Fraction? {
   claim (result is not none) == @links(amount.unit.measure, unit.measure)
   claim if result is some(value) { @equates(amount, Amount { value, unit }) }
+  claim if result is some(value) { value.is_zero() == amount.value.is_zero() }
 
   if not @links(amount.unit.measure, unit.measure) { return none }
   total = @in_base(amount)

@@ -1,6 +1,6 @@
 // Puts recipes in an order in which they can be made.
 import graph { Graph }
-import ./book { Book, Recipe }
+import ./book { Book, NameKey, Recipe }
 
 // These are the book's recipes, each once.
 pub spec fn lists_each_once(recipes: [Recipe], book: Book) -> Bool {
@@ -25,8 +25,7 @@ pub fn working_order(book: Book) -> List<Recipe> {
   }
 
   recipes = book.recipes.values()
-  calls = Graph.from_edges(recipes.size, calls_among(book, recipes))
-    else panic("the calls are between the book's recipes")
+  calls = graph_of(book, calls_among(book))
   positions = calls.reverse_toposort() catch cycle {
     first = recipes[cycle.nodes[0]]
     chain = cycle.nodes.map(position => "{recipes[position].name.text} -> ").join("")
@@ -50,17 +49,36 @@ pub fn working_order(book: Book) -> List<Recipe> {
   positions.map(position => recipes[position])
 }
 
+// Puts some of the recipes in the working order that they'd have if the book had no others. That
+// isn't always their order in the whole book, where a recipe pulls those that it calls for forward.
+pub fn among(book: Book, keys: Set<NameKey>) -> Set<NameKey> {
+  is_kept = book.recipes.map((key, _) => keys.has(key))
+  calls = calls_among(book).filter(((user, at)) => is_kept[user] and is_kept[at])
+  positions = graph_of(book, calls).reverse_toposort() catch _ { panic("the book has an order") }
+
+  var in_order = Set<NameKey>()
+  for position in positions {
+    if is_kept[position] { in_order.add(book.recipes.key_at(position)) }
+  }
+
+  in_order
+}
+
+fn graph_of(book: Book, calls: [(Int, Int)]) -> Graph {
+  Graph.from_edges(book.recipes.size, calls) else panic("the calls are between the book's recipes")
+}
+
 // Pairs each recipe's position in the book with that of each preparation that it calls for.
-fn calls_among(book: Book, recipes: [Recipe]) -> List<(Int, Int)> {
-  claim every user, recipe in recipes {
+fn calls_among(book: Book) -> List<(Int, Int)> {
+  claim every user, recipe in book.recipes.values() {
     every entry in recipe.ingredients {
       if book.recipes.position(entry.name.key) is some(at) { result.has((user, at)) }
     }
   }
 
   var calls = List<(Int, Int)>()
-  for user, recipe in recipes {
-    for entry in recipe.ingredients {
+  for user in 0..book.recipes.size {
+    for entry in book.recipes.value_at(user).ingredients {
       if book.recipes.position(entry.name.key) is some(at) { calls.push((user, at)) }
     }
   }

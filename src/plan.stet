@@ -5,14 +5,14 @@ import big { Nat }
 import ./account { Account, Thing, are_in_order, have_accounts, lines_of }
 import ./amount { Amount }
 import ./batches { Outcome, Pool, Use }
-import ./book { Book, Entry, Name, Recipe }
+import ./book { Book, Entry, Name, NameKey, Recipe }
 import ./conversions { is_faithful }
 import ./converter
 import ./fraction { Fraction }
 import ./ledger
 import ./order
 import ./ratio { Ratio }
-import ./scale { Scale, holds_amounts, per_batch_of }
+import ./scale { Scale, holds_amounts, natural_unit, per_batch_of }
 import ./units { Unit }
 
 // Where some of a thing goes: into the recipe named `user`, or if that's none, onto the shelf.
@@ -72,9 +72,10 @@ pub fn Plan.of(book: Book) -> Plan {
   scales = accounts.map(account => Scale.of(account))
   pools = List.filled_by(accounts.size, at => scales[at].pool(accounts[at]))
   outcomes = batches.settle_all(pools)
+  turns = turns_of(book, accounts, outcomes)
   var balances = List.filled_by(
     accounts.size,
-    at => balance_of(accounts[at], scales[at], pools[at], outcomes[at]),
+    at => balance_of(accounts[at], scales[at], pools[at], outcomes[at], turns),
   )
   steps = steps_for(accounts, outcomes, balances)
 
@@ -148,19 +149,38 @@ fn steps_for(accounts: [Account], outcomes: [Outcome], balances: [Balance]) -> L
   steps
 }
 
-fn balance_of(account: Account, scale: Scale, pool: Pool, outcome: Outcome) -> Balance {
-  claim result.reports(account, pool, outcome, scale.part(account.thing))
-    and result.unit == scale.unit
+// Each account's turn among the recipes that are made, or none if its name isn't one of them.
+fn turns_of(book: Book, accounts: [Account], outcomes: [Outcome]) -> List<Int?> {
+  var made = Set<NameKey>()
+  for at, account in accounts {
+    if not outcomes[at].batches.is_zero() { made.add(account.thing.name.key) }
+  }
 
+  in_order = order.among(book, made)
+  accounts.map(account => in_order.position(account.thing.name.key))
+}
+
+fn balance_of(
+  account: Account,
+  scale: Scale,
+  pool: Pool,
+  outcome: Outcome,
+  turns: [Int?],
+) -> Balance {
+  claim result.reports(account, pool, outcome, scale.part(account.thing))
+  claim if account.is_measured_alike() { account.thing.is_measured_in(result.unit) }
+
+  thing = account.thing
+  unit = natural_unit(account, turns)
   Balance {
-    thing: proof_only(account.thing),
-    name: account.thing.name,
+    thing: proof_only(thing),
+    name: thing.name,
     role: role_of(account),
-    unit: scale.unit,
-    needed: scale.fraction(outcome.needed),
-    stock: scale.fraction(pool.stock),
-    bought: scale.fraction(outcome.bought),
-    left_over: scale.fraction(outcome.left_over),
+    unit,
+    needed: scale.fraction(thing, outcome.needed, unit),
+    stock: scale.fraction(thing, pool.stock, unit),
+    bought: scale.fraction(thing, outcome.bought, unit),
+    left_over: scale.fraction(thing, outcome.left_over, unit),
   }
 }
 

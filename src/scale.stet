@@ -8,8 +8,9 @@ import ./fraction { Fraction }
 import ./ratio { Ratio }
 import ./units { Unit }
 
-// A unit for one account, and a denominator over which all of its amounts are whole numbers.
-pub type Scale { pub readonly unit: Unit, denominator: Nat }
+// A unit to count one account in, and a denominator over which all of its amounts are whole
+// numbers.
+pub type Scale { unit: Unit, denominator: Nat }
   claim @denominator.value() > 0
 
 // How much of the thing a numerator of 1 stands for.
@@ -39,12 +40,10 @@ pub spec fn per_batch_of(user: Int, uses: [Use]) -> Int {
 }
 
 pub fn Scale.of(account: Account) -> Scale {
-  claim if account.is_measured_alike() { account.thing.is_measured_in(result.unit) }
-
   var amounts = account.demands.map(demand => demand.amount) + account.stock.map(e => e.amount)
   if account.recipe is some(recipe) { amounts.push(recipe.makes) }
 
-  unit = natural_unit(account)
+  unit = first_unit(account)
   var denominator = Nat.from_u64(1)
   for amount in amounts {
     denominator = in_unit(account.thing, amount, unit).common_denominator(denominator)
@@ -53,21 +52,35 @@ pub fn Scale.of(account: Account) -> Scale {
   Scale { unit, denominator }
 }
 
-// The unit that the family would think of first: the yield's, the stock's or the largest use's.
-fn natural_unit(account: Account) -> Unit {
+fn first_unit(account: Account) -> Unit {
   claim if account.is_measured_alike() { account.thing.is_measured_in(result) }
 
   if account.recipe is some(recipe) { return recipe.makes.unit }
   if account.stock.first() is some(entry) { return entry.amount.unit }
+  account.demands[0].amount.unit
+}
 
-  var largest = account.demands[0].amount
+// The unit that the family would think of first: the yield's, the stock's or the largest use's.
+// Only the accounts that are made have `turns`, and only their uses count. The earliest wins a tie.
+pub fn natural_unit(account: Account, turns: [Int?]) -> Unit {
+  claim if account.is_measured_alike() { account.thing.is_measured_in(result) }
+
+  first = first_unit(account)
+  if account.recipe is not none or not account.stock.is_empty() { return first }
+
+  var unit = first, largest = Fraction.whole(Nat.zero()), earliest = 0
   for demand in account.demands {
-    if largest.value.is_less_than(in_unit(account.thing, demand.amount, largest.unit)) {
-      largest = demand.amount
+    user = demand.user else panic("only something with a recipe is wanted")
+    turn = turns[user] else continue
+    size = in_unit(account.thing, demand.amount, first)
+    if largest.is_less_than(size) or (size == largest and turn < earliest) {
+      unit = demand.amount.unit
+      largest = size
+      earliest = turn
     }
   }
 
-  largest.unit
+  unit
 }
 
 fn in_unit(thing: Thing, amount: Amount, unit: Unit) -> Fraction {
@@ -89,21 +102,27 @@ fn Scale.numerator(self, thing: Thing, amount: Amount) -> Nat {
   numerator
 }
 
-// Returns how many of the scale's unit a numerator stands for.
-pub fn Scale.fraction(self, numerator: Nat) -> Fraction {
-  claim every thing: Thing {
-    thing.worth(Amount { value: result, unit: @unit }).is_multiple(numerator.value(), @part(thing))
-  }
-
+// Returns how many of `unit` a numerator stands for.
+pub fn Scale.fraction(self, thing: Thing, numerator: Nat, unit: Unit) -> Fraction {
+  claim thing.worth(Amount { value: result, unit }).is_multiple(numerator.value(), @part(thing))
   claim result.is_zero() == (numerator.value() == 0)
 
-  value = Fraction(numerator, @denominator)
-  prove every thing: Thing {
-    thing.worth(Amount { value, unit: @unit }).is_multiple(numerator.value(), @part(thing))
-  } by {
-    counts_parts(self, thing, value, numerator.value())
-  }
+  counted = Amount { value: Fraction(numerator, @denominator), unit: @unit }
+  proof counts_parts(self, thing, counted.value, numerator.value())
+  if unit == @unit { return counted.value }
 
+  value = in_unit(thing, counted, unit)
+  proof ratio.compare_alike(
+    thing.worth(counted),
+    thing.worth(Amount { value, unit }),
+    thing.worth(counted),
+  )
+  proof ratio.same_multiples_are_equal(
+    thing.worth(counted),
+    thing.worth(Amount { value, unit }),
+    numerator.value(),
+    @part(thing),
+  )
   value
 }
 
