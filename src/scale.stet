@@ -117,12 +117,6 @@ pub fn Scale.fraction(self, thing: Thing, numerator: Nat, unit: Unit) -> Fractio
     thing.worth(Amount { value, unit }),
     thing.worth(counted),
   )
-  proof ratio.same_multiples_are_equal(
-    thing.worth(counted),
-    thing.worth(Amount { value, unit }),
-    numerator.value(),
-    @part(thing),
-  )
   value
 }
 
