@@ -48,5 +48,6 @@
 - A file that's named twice on the command line is refused, since its stock would count twice.
 - In a near match, `٢` is the same digit as `2`, a stretched Arabic word is the same as a plain one,
   and `œ` and `ß` count as two letters. The note spells the name as its first line on the list does.
+- A name with unused conversions gets one note, spelled as in the first of them.
 - The notes on stock come first, then those on near matches, then those on conversions. Each kind is
   sorted by name, as the shopping list is. Notes don't change the exit code.

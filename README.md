@@ -93,7 +93,7 @@ pepper paste  100 g
 - **Conversions** are for one ingredient, work both ways, and chain. Without one, weight, volume,
   counts and other units stay apart: something bought gets a line for each, stock that would have
   helped gets a note, and a preparation that doesn't convert to its yield is a mistake. A name
-  that has a conversion but is in no recipe, made or not, gets a note, as its first one spells it.
+  that has a conversion but is neither a recipe nor an ingredient of one, made or not, gets a note.
 - **Printed amounts** say "about" if they were rounded: up on the shopping list, down for leftovers,
   and to the nearest in recipes. `--exact` prints fractions, and rounds nothing.
 
