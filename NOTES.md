@@ -1,11 +1,9 @@
 # Notes
 
 ## Open questions
-- **Should the yield of a recipe that isn't made still pick the unit of its own stock?** Taken as yes,
-  since the yield "still comes before" the largest use. It's the one exception to rule 10: with
-  `makes 1 kg`, 2 lb of jam in stock is left over as about 907 g. The alternative is the stock's unit.
-- **Should a recipe that isn't made have any say in how the page is laid out?** It still can change
-  the order of the steps and of one name's lines, and whether the list says `Salt` or `salt`.
+- **Does a line with a zero amount, such as `pepper paste: 0 g`, tie a step's dates?** Taken as yes,
+  since such a line already counts in the working order. So the step waits for that preparation if
+  it's made, and keeps to that market if the name is on the shopping list. Nothing is bought for it.
 
 ## Rules that must always hold
 1. We never run short: what's in stock, made and bought covers every recipe and every jar wanted.
@@ -20,6 +18,11 @@
 9. A `#` with a digit straight after it never begins a comment.
 10. A recipe that isn't made this year changes no amount or unit in the plan, except that its own
     stock is shown in its yield's unit.
+11. No step starts before its preparations are ready, on a day that we don't work, or outside its
+    market dates.
+12. We never lack anything on the day that it's needed, and before rounding, the days' purchases add
+    up to exactly the shopping list.
+13. Dates never change how much is made, bought or left over.
 
 ## Other rules
 - Jars in stock count toward those wanted, so wanting 12 jars with 2 in stock calls for 10 more.
@@ -40,6 +43,10 @@
 - Totals are in the unit of the yield, or else of the first stock line, or else of the largest use in
   one batch of a recipe that's made this year. A tie goes to the use that would come first in the
   working order if the book had only those recipes.
+- The yield picks the unit even if its recipe isn't made. With `makes 1 kg`, 2 lb of jam in stock is
+  left over as about 907 g.
+- A recipe that isn't made can change the order of the steps and of one name's lines, and whether
+  the list says `Salt` or `salt`.
 - Metric amounts move between g and kg, or ml and l, to suit their size.
 - Only the first mistake that's found is reported.
 - Lines end with LF or CR LF. Any other line break inside a line, such as a lone CR, is a mistake.
@@ -49,5 +56,18 @@
 - In a near match, `٢` is the same digit as `2`, a stretched Arabic word is the same as a plain one,
   and `œ` and `ß` count as two letters. The note spells the name as its first line on the list does.
 - A name with unused conversions gets one note, spelled as in the first of them.
-- The notes on stock come first, then those on near matches, then those on conversions. Each kind is
-  sorted by name, as the shopping list is. Notes don't change the exit code.
+- The notes on stock come first, then those on near matches, on conversions and on market dates. Each
+  kind is sorted by name, as the shopping list is. Notes don't change the exit code.
+- A recipe's line whose first word is `takes` is never an ingredient, just as with `makes`. It needs
+  the word `day` or `days`, and either goes with any number.
+- Dates are written as `2027-09-04`, in digits of any script. Weekdays have three letters and spaces
+  between them, so `Saturday`, `Sat, Sun`, `Mon to Fri` and an `on` with no days are mistakes.
+- All the `calendar` sections are one calendar, so `from` and `on` may be in different files.
+- A name's second market line, and market dates for something with a recipe, are mistakes even
+  without a `calendar`.
+- A preparation that's also wanted for the shelf still starts as late as it can.
+- If one of a name's lines is on the shopping list, its market dates bind the steps that call for it
+  in any measure.
+- If several of a step's markets end too soon, the mistake names the one that ends first. A step
+  that would be ready after 9999-12-31 is reported at its recipe, with its `takes` line if it has one.
+- Each day's purchase is rounded up by itself, so as printed they may come to more than the list.
