@@ -1,4 +1,5 @@
 // What the family's files say: recipes, conversions, the jars wanted and the stock on hand.
+import big { Nat }
 import unicode
 import ./amount { Amount }
 import ./outline { Line, starts_with_digit }
@@ -17,11 +18,15 @@ pub data Entry { place: Place, name: Name, amount: Amount }
 // A line such as "olive oil: 1 l = 920 g".
 pub data Conversion { place: Place, name: Name, left: Amount, right: Amount }
 
-// The amounts are for one batch.
+// A line such as "takes 7 days".
+pub data Wait { place: Place, days: Nat }
+
+// The amounts are for one batch, and the wait is for any number of them.
 pub data Recipe {
   place: Place,
   name: Name,
   makes: Amount,
+  takes: Wait?,
   ingredients: List<Entry>,
   method: List<Text>,
 }
@@ -39,6 +44,7 @@ type Draft {
   place: Place,
   name: Name,
   makes: Amount? = none,
+  takes: Wait? = none,
   ingredients: List<Entry> = [],
   method: List<Text> = [],
 }
@@ -110,6 +116,12 @@ fn read_recipe_line(line: Line, position: Int, edit drafts: List<Draft>) -> Sect
     }
 
     draft.makes = read_positive_amount(line.place, amount)
+  } else if after_keyword(line.text, "takes") is some(days) {
+    if draft.takes is not none {
+      fail line.place.problem("{draft.name.text} already has a `takes` line")
+    }
+
+    draft.takes = read_wait(line.place, days)
   } else {
     ingredient = read_entry(line)
     draft.ingredients.push(ingredient)
@@ -122,7 +134,7 @@ fn read_recipe_line(line: Line, position: Int, edit drafts: List<Draft>) -> Sect
 }
 
 fn Book.add_recipe(edit self, take draft: Draft) {
-  Draft { place, name, makes: stated, ingredients, method } = take draft
+  Draft { place, name, makes: stated, takes, ingredients, method } = take draft
   if @recipes.get(name.key) is some(first) {
     fail place.problem("{name.text} already has a recipe, at {first.place.text()}")
   }
@@ -134,7 +146,7 @@ fn Book.add_recipe(edit self, take draft: Draft) {
     fail place.problem("the recipe for {name.text} has no ingredients")
   }
 
-  @recipes.put(name.key, Recipe { place, name, makes, ingredients, method })
+  @recipes.put(name.key, Recipe { place, name, makes, takes, ingredients, method })
 }
 
 // Returns the rest of `text` if its first word is `keyword`, with or without a colon.
@@ -161,6 +173,14 @@ fn read_conversion(line: Line) -> Conversion {
     left: read_positive_amount(place, left),
     right: read_positive_amount(place, right),
   }
+}
+
+fn read_wait(place: Place, text: Str) -> Wait {
+  expected = "expected a whole number of days, as in `takes 7 days`"
+  amount = Amount.parse(text) else fail place.problem(expected)
+  is_in_days = amount.unit.singular.lower_ascii() is "day" | "days"
+  if not is_in_days or amount.value.denominator.to_u64() != 1 { fail place.problem(expected) }
+  Wait { place, days: amount.value.numerator }
 }
 
 fn read_name(place: Place, typed: Str) -> Name {

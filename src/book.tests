@@ -33,6 +33,20 @@ test "an ingredient with lines under it is a recipe too" {
     == ["Stuff them.", "Chop: not too fine.", ""]
 }
 
+test "a recipe may say how many days it takes" {
+  (line, days) = each(
+    ("takes 7 days", "7"),
+    ("takes 1 day", "1"),
+    ("Takes: 0 DAYS", "0"),
+    ("takes ١٢ days", "12"),
+    ("takes 100000000000000000000 days", "100000000000000000000"),
+  )
+  text = "recipe a\n makes 1\n b: 1\n  makes 1\n  {line}\n  c: 1"
+  recipes = book_of(text).recipes.values()
+  expect recipes.map(r => r.takes.map(wait => wait.days.decimal())) == [none, days]
+  expect show_all(recipes[1].ingredients) == "c 1"
+}
+
 test "sections may repeat, in any file" {
   book = Book.read([
     ("a", "want\n  jam: 2 jars\nStock:\n  salt: 1 kg"),
@@ -53,6 +67,7 @@ const every_kind_of_line = nested + "\n\n" + """
   # For this fall.
   recipe: دبس رمان  # Thick.
     makes 1½ l
+    takes ٣ days
     رمان: ١٢ kg
   conversions
     pepper paste: 1 jar = 300 g
@@ -158,6 +173,13 @@ test "a mistake is reported with its line" {
     ("recipe jam\n makes 1", "f:1: the recipe for jam has no ingredients"),
     ("recipe jam\n makes 0 jars", "f:2: this amount has to be more than zero"),
     ("recipe jam\n makes 1\n makes 2", "f:3: jam already has a `makes` line"),
+    ("recipe jam\n takes 0 days\n takes 0 days", "f:3: jam already has a `takes` line"),
+    ("recipe jam\n takes", "f:2: expected a whole number of days"),
+    ("recipe jam\n takes 7", "f:2: expected a whole number of days"),
+    ("recipe jam\n takes 1 week", "f:2: expected a whole number of days"),
+    ("recipe jam\n takes 1.5 days", "f:2: expected a whole number of days"),
+    ("recipe jam\n takes -1 days", "f:2: expected a whole number of days"),
+    ("recipe jam\n takes 1 day\n  figs: 2", "f:3: nothing can be indented"),
     ("recipe jam\n makes 1\n 2 kg figs", "f:3: expected a name, a colon and an amount"),
     ("recipe jam\n makes 1\n - figs: 2", "f:3: expected a name that starts"),
     ("recipe jam\n makes 1\n figs: 1,5 kg", "f:3: `1,5 kg` isn't an amount"),
