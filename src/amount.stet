@@ -23,7 +23,7 @@ fn is_part_of_unit(c: Char) -> Bool {
 }
 
 // Rewrites Arabic digits, and signs such as ½, the way that `parse_number` reads them.
-fn in_ascii(number: Str) -> Text {
+pub fn in_ascii(number: Str) -> Text {
   var ascii = ""
   for c in number.chars {
     if unicode.digit_value(c) is some(digit) {

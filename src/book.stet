@@ -1,7 +1,8 @@
-// What the family's files say: recipes, conversions, the jars wanted and the stock on hand.
+// What the family's files say: recipes, conversions, the jars wanted, the stock on hand and dates.
 import big { Nat }
 import unicode
-import ./amount { Amount }
+import ./amount { Amount, in_ascii }
+import ./days { Day, Week, Weekday }
 import ./outline { Line, starts_with_digit }
 import ./problem { Place }
 
@@ -31,11 +32,15 @@ pub data Recipe {
   method: List<Text>,
 }
 
+// The season's first day, and the family's working days.
+pub data Calendar { from: Day, week: Week }
+
 pub type Book {
   pub readonly recipes: Map<NameKey, Recipe> = Map(),
   pub readonly conversions: List<Conversion> = [],
   pub readonly wanted: List<Entry> = [],
   pub readonly stock: List<Entry> = [],
+  pub readonly calendar: Calendar? = none,
 }
   claim every key, recipe in @recipes { recipe.name.key == key }
 
@@ -49,27 +54,32 @@ type Draft {
   method: List<Text> = [],
 }
 
+// What the `calendar` sections have said so far. `heading` is where the first of them begins.
+type CalendarDraft { heading: Place? = none, from: Day? = none, week: Week? = none }
+
 // What a line allows under it. A recipe holds the position of its draft.
-type Section = recipe(Int) | conversions | want | stock | nothing
+type Section = recipe(Int) | conversions | want | stock | calendar | nothing
 
 // Takes each file's name and contents. Any file may hold any of the sections.
 pub fn Book.read(files: [(Text, Text)]) -> Book {
-  var book = Book {}, drafts = List<Draft>()
+  var book = Book {}, drafts = List<Draft>(), calendar = CalendarDraft {}
   for (file, contents) in files {
     var sections = List<Section>()  // One for each line.
     for line in outline.read(file, contents) {
       section = if line.parent is some(parent) {
-        book.read_line(line, sections[parent], edit drafts)
+        book.read_line(line, sections[parent], edit drafts, edit calendar)
       } else {
         read_heading(line, edit drafts)
       }
 
+      if section is :calendar and calendar.heading is none { calendar.heading = line.place }
       sections.push(section)
     }
   }
 
   for draft in take drafts { book.add_recipe(draft) }
 
+  book.calendar = calendar.finish()
   book
 }
 
@@ -83,8 +93,10 @@ fn read_heading(line: Line, edit drafts: List<Draft>) -> Section {
     "conversions" => :conversions
     "want" => :want
     "stock" => :stock
+    "calendar" => :calendar
     else => fail line.place.problem(
-      "expected `recipe NAME`, `conversions`, `want` or `stock`, with its lines indented under it"
+      "expected `recipe NAME`, `conversions`, `want`, `stock` or `calendar`, with its lines "
+        + "indented under it"
     )
   }
 }
@@ -94,12 +106,19 @@ fn start_recipe(place: Place, name: Name, edit drafts: List<Draft>) -> Section {
   :recipe(drafts.size - 1)
 }
 
-fn Book.read_line(edit self, line: Line, within: Section, edit drafts: List<Draft>) -> Section {
+fn Book.read_line(
+  edit self,
+  line: Line,
+  within: Section,
+  edit drafts: List<Draft>,
+  edit calendar: CalendarDraft,
+) -> Section {
   match within {
     :recipe(position) => return read_recipe_line(line, position, edit drafts)
     :conversions => @conversions.push(read_conversion(line))
     :want => @wanted.push(read_entry(line))
     :stock => @stock.push(read_entry(line))
+    :calendar => calendar.read_line(line)
     :nothing => fail line.place.problem("nothing can be indented under the line above")
   }
 
@@ -149,6 +168,27 @@ fn Book.add_recipe(edit self, take draft: Draft) {
   @recipes.put(name.key, Recipe { place, name, makes, takes, ingredients, method })
 }
 
+fn CalendarDraft.read_line(edit self, line: Line) {
+  place = line.place
+  if after_keyword(line.text, "from") is some(date) {
+    if @from is not none { fail place.problem("the calendar already has a `from` line") }
+    @from = read_day(place, date)
+  } else if after_keyword(line.text, "on") is some(weekdays) {
+    if @week is not none { fail place.problem("the calendar already has an `on` line") }
+    @week = read_week(place, weekdays)
+  } else {
+    fail place.problem("expected a line such as `from 2027-09-04` or `on Sat Sun`")
+  }
+}
+
+fn CalendarDraft.finish(self) -> Calendar? {
+  heading = try @heading
+  from = @from else fail heading.problem(
+    "the calendar needs a line such as `from 2027-09-04` indented under it"
+  )
+  Calendar { from, week: @week else Set.of(Weekday.all) }
+}
+
 // Returns the rest of `text` if its first word is `keyword`, with or without a colon.
 fn after_keyword(text: Str, keyword: Str) -> Str? {
   (word, rest) = unicode.split_prefix_where(text, c => not c.is_space() and c != ':')
@@ -181,6 +221,28 @@ fn read_wait(place: Place, text: Str) -> Wait {
   is_in_days = amount.unit.singular.lower_ascii() is "day" | "days"
   if not is_in_days or amount.value.denominator.to_u64() != 1 { fail place.problem(expected) }
   Wait { place, days: amount.value.numerator }
+}
+
+fn read_day(place: Place, text: Str) -> Day {
+  date = unicode.trim(text)
+  days.parse(in_ascii(date))
+    else fail place.problem("`{date}` isn't a date that exists, written as in 2027-09-04")
+}
+
+fn read_week(place: Place, text: Str) -> Week {
+  choices = Weekday.all.map(weekday => weekday.label).join(" ")
+  var week = Set<Weekday>()
+  for word in unicode.words(text) {
+    weekday = Weekday.from_name(word.lower_ascii())
+      else fail place.problem("`{word}` isn't one of the weekdays {choices}")
+    week.add(weekday)
+  }
+
+  if week.is_empty() {
+    fail place.problem("expected one or more of the weekdays {choices}")
+  }
+
+  week
 }
 
 fn read_name(place: Place, typed: Str) -> Name {

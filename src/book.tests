@@ -1,3 +1,5 @@
+import ./problem { Problem }
+
 fn book_of(text: Str) -> Book { Book.read([("f", text)]) }
 
 fn show(amount: Amount) -> Text {
@@ -58,6 +60,28 @@ test "sections may repeat, in any file" {
     == ["b:2 1 l = 920 g"]
 }
 
+fn show_calendar(book: Book) -> Text? {
+  calendar = try book.calendar
+  "{days.write(calendar.from)}: {calendar.week.map(weekday => weekday.label).join(" ")}"
+}
+
+test "a calendar has a first day, and every day is worked unless it says otherwise" {
+  expect show_calendar(book_of(nested)) is none
+  expect show_calendar(book_of("calendar\n from 2027-09-04"))
+    == "Sat 2027-09-04: Mon Tue Wed Thu Fri Sat Sun"
+  expect show_calendar(book_of("Calendar:\n ON: WED  mon Wed\n From: ٢٠٢٧-٠٩-٠١"))
+    == "Wed 2027-09-01: Wed Mon"
+}
+
+test "all the files share one calendar" {
+  files: List<(Text, Text)> = [("a", "calendar\n on Sun"), ("b", "calendar\n from 2027-09-04")]
+  expect show_calendar(Book.read(files)) == "Sat 2027-09-04: Sun"
+  expect Book.read(files + [("c", "calendar\n on Sun")]) fails Problem {
+    place: Place { file: "c", line: 2 },
+    ..,
+  }
+}
+
 test "names match whatever their case, spacing and invisible marks" {
   stock = book_of("stock\n Pâte  Rouge: 1\n pa\u{302}te\u{a0}rouge\u{200f} : \u{200f}2").stock
   expect show_all(stock) == "pâte rouge 1, pâte rouge 2"
@@ -75,6 +99,9 @@ const every_kind_of_line = nested + "\n\n" + """
     makdous: 1 1/2 jars  # Or more.
   stock
     walnuts: 0.5 kg
+  calendar
+    from 2027-09-04
+    on Sat Sun
   """
 
 // The recipes of a book, with a mark taken out of their methods, which may keep it.
@@ -94,6 +121,7 @@ test "a character that can't be seen changes nothing, wherever it's put" {
     expect recipes_without(mark, marked) == plain.recipes.values()
     expect marked.conversions == plain.conversions
     expect marked.wanted == plain.wanted and marked.stock == plain.stock
+    expect marked.calendar == plain.calendar
   }
 }
 
@@ -191,6 +219,16 @@ test "a mistake is reported with its line" {
     ("conversions\n oil: 1 l", "f:2: expected a conversion"),
     ("conversions\n oil: 0 l = 1 g", "f:2: this amount has to be more than zero"),
     ("conversions\n oil: 1 l = 0 g", "f:2: this amount has to be more than zero"),
+    ("stock\ncalendar\ncalendar\n on Sat", "f:2: the calendar needs a line such as `from"),
+    ("calendar\n from 2027-09-31", "f:2: `2027-09-31` isn't a date that exists"),
+    ("calendar\n from 2027-09-04 2027-09-05", "f:2: `2027-09-04 2027-09-05` isn't a date"),
+    ("calendar\n from 2027-09-04\n from 2027-09-04", "f:3: the calendar already has a `from`"),
+    ("calendar\n from 2027-09-04\n  on Sat", "f:3: nothing can be indented"),
+    ("calendar\n on Sat\n on Sun", "f:3: the calendar already has an `on`"),
+    ("calendar\n on Sat Son", "f:2: `Son` isn't one of the weekdays Mon Tue"),
+    ("calendar\n on Mon to Fri", "f:2: `to` isn't one of the weekdays"),
+    ("calendar\n on", "f:2: expected one or more of the weekdays"),
+    ("calendar\n until 2027-12-01", "f:2: expected a line such as `from"),
   )
   expect complaint(text).first_bytes(start.size) == start
 }
