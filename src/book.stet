@@ -32,6 +32,9 @@ pub data Recipe {
   method: List<Text>,
 }
 
+// A line such as "figs: 2027-08-01 to 2027-09-15". It's sold on both of those days.
+pub data Market { place: Place, name: Name, first: Day, last: Day }
+
 // The season's first day, and the family's working days.
 pub data Calendar { from: Day, week: Week }
 
@@ -41,6 +44,7 @@ pub type Book {
   pub readonly wanted: List<Entry> = [],
   pub readonly stock: List<Entry> = [],
   pub readonly calendar: Calendar? = none,
+  pub readonly markets: Map<NameKey, Market> = Map(),
 }
   claim every key, recipe in @recipes { recipe.name.key == key }
 
@@ -58,7 +62,7 @@ type Draft {
 type CalendarDraft { heading: Place? = none, from: Day? = none, week: Week? = none }
 
 // What a line allows under it. A recipe holds the position of its draft.
-type Section = recipe(Int) | conversions | want | stock | calendar | nothing
+type Section = recipe(Int) | conversions | want | stock | calendar | market | nothing
 
 // Takes each file's name and contents. Any file may hold any of the sections.
 pub fn Book.read(files: [(Text, Text)]) -> Book {
@@ -79,6 +83,14 @@ pub fn Book.read(files: [(Text, Text)]) -> Book {
 
   for draft in take drafts { book.add_recipe(draft) }
 
+  for key, market in book.markets {
+    if book.recipes.get(key) is some(recipe) {
+      fail market.place.problem(
+        "{market.name.text} has a recipe, at {recipe.place.text()}, so it can't have market dates"
+      )
+    }
+  }
+
   book.calendar = calendar.finish()
   book
 }
@@ -94,9 +106,10 @@ fn read_heading(line: Line, edit drafts: List<Draft>) -> Section {
     "want" => :want
     "stock" => :stock
     "calendar" => :calendar
+    "market" => :market
     else => fail line.place.problem(
-      "expected `recipe NAME`, `conversions`, `want`, `stock` or `calendar`, with its lines "
-        + "indented under it"
+      "expected `recipe NAME`, `conversions`, `want`, `stock`, `calendar` or `market`, with its "
+        + "lines indented under it"
     )
   }
 }
@@ -119,6 +132,7 @@ fn Book.read_line(
     :want => @wanted.push(read_entry(line))
     :stock => @stock.push(read_entry(line))
     :calendar => calendar.read_line(line)
+    :market => @add_market(read_market(line))
     :nothing => fail line.place.problem("nothing can be indented under the line above")
   }
 
@@ -168,6 +182,15 @@ fn Book.add_recipe(edit self, take draft: Draft) {
   @recipes.put(name.key, Recipe { place, name, makes, takes, ingredients, method })
 }
 
+fn Book.add_market(edit self, take market: Market) {
+  name = market.name
+  if @markets.get(name.key) is some(first) {
+    fail market.place.problem("{name.text} already has market dates, at {first.place.text()}")
+  }
+
+  @markets.put(name.key, market)
+}
+
 fn CalendarDraft.read_line(edit self, line: Line) {
   place = line.place
   if after_keyword(line.text, "from") is some(date) {
@@ -213,6 +236,27 @@ fn read_conversion(line: Line) -> Conversion {
     left: read_positive_amount(place, left),
     right: read_positive_amount(place, right),
   }
+}
+
+fn read_market(line: Line) -> Market {
+  place = line.place
+  expected = "expected a name and its dates, as in `figs: 2027-08-01 to 2027-09-15`"
+  (name, some(dates)) = line.text.cut(':') else fail place.problem(expected)
+  [first, to, last] = unicode.words(dates) else fail place.problem(expected)
+  if not to.equals_no_case_ascii("to") { fail place.problem(expected) }
+
+  market = Market {
+    place,
+    name: read_name(place, name),
+    first: read_day(place, first),
+    last: read_day(place, last),
+  }
+
+  if market.last < market.first {
+    fail place.problem("these market dates end before they begin")
+  }
+
+  market
 }
 
 fn read_wait(place: Place, text: Str) -> Wait {

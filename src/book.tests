@@ -82,6 +82,13 @@ test "all the files share one calendar" {
   }
 }
 
+test "a market has a first and a last day, which may be the same" {
+  text = "market\n Figs: 2027-08-01 to 2027-09-15\n okra:2027-08-02  TO 2027-08-02"
+  expect book_of(text).markets
+      .map((key, m) => "{key.folded}: {days.write(m.first)}, {days.write(m.last)}")
+    == ["figs: Sun 2027-08-01, Wed 2027-09-15", "okra: Mon 2027-08-02, Mon 2027-08-02"]
+}
+
 test "names match whatever their case, spacing and invisible marks" {
   stock = book_of("stock\n Pâte  Rouge: 1\n pa\u{302}te\u{a0}rouge\u{200f} : \u{200f}2").stock
   expect show_all(stock) == "pâte rouge 1, pâte rouge 2"
@@ -102,6 +109,8 @@ const every_kind_of_line = nested + "\n\n" + """
   calendar
     from 2027-09-04
     on Sat Sun
+  market
+    eggplants: 2027-09-20 to 2027-10-31
   """
 
 // The recipes of a book, with a mark taken out of their methods, which may keep it.
@@ -121,7 +130,7 @@ test "a character that can't be seen changes nothing, wherever it's put" {
     expect recipes_without(mark, marked) == plain.recipes.values()
     expect marked.conversions == plain.conversions
     expect marked.wanted == plain.wanted and marked.stock == plain.stock
-    expect marked.calendar == plain.calendar
+    expect marked.calendar == plain.calendar and marked.markets == plain.markets
   }
 }
 
@@ -192,6 +201,7 @@ test "no digit of any script follows the # of a comment, even at the margin" {
 }
 
 test "a mistake is reported with its line" {
+  august = "2027-08-01 to 2027-08-31"
   (text, start) = each(
     ("jam: 2 jars", "f:1: expected `recipe NAME`"),
     ("recipe", "f:1: expected a name that starts"),
@@ -229,6 +239,14 @@ test "a mistake is reported with its line" {
     ("calendar\n on Mon to Fri", "f:2: `to` isn't one of the weekdays"),
     ("calendar\n on", "f:2: expected one or more of the weekdays"),
     ("calendar\n until 2027-12-01", "f:2: expected a line such as `from"),
+    ("market\n 2027-08-01 to 2027-09-15", "f:2: expected a name and its dates"),
+    ("market\n figs: 2027-08-01", "f:2: expected a name and its dates"),
+    ("market\n figs: 2027-08-01 or 2027-09-15", "f:2: expected a name and its dates"),
+    ("market\n figs: 2027-00-01 to 2027-09-15", "f:2: `2027-00-01` isn't a date that exists"),
+    ("market\n figs: 2027-01-10 to 2027-02-29", "f:2: `2027-02-29` isn't a date that exists"),
+    ("market\n figs: 2027-08-02 to 2027-08-01", "f:2: these market dates end before they begin"),
+    ("market\n figs: {august}\n FIGS: {august}", "f:3: FIGS already has market dates, at f:2"),
+    ("market\n Jam: {august}\nrecipe jam\n makes 1\n figs: 1", "f:2: Jam has a recipe, at f:3"),
   )
   expect complaint(text).first_bytes(start.size) == start
 }

@@ -10,8 +10,8 @@ import ./report
 import ./wording { Style }
 
 // Scales nested recipes to whole batches, and prints a working order, a shopping list and the
-// leftovers. Between them, the files hold `recipe NAME`, `conversions`, `want` and `stock`
-// sections, each with its lines indented under it. README.md shows how to write them.
+// leftovers. Between them, the files hold `recipe NAME`, `conversions`, `want`, `stock`, `calendar`
+// and `market` sections, each with its lines indented under it. README.md shows how to write them.
 data Options {
   files: Files,
   exact: Bool,  // print every amount as an exact fraction
