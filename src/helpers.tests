@@ -2,12 +2,14 @@
 import ./book { Book }
 import ./plan { Plan }
 import ./report
+import ./schedule { Schedule }
 import ./wording { Style }
 
 // The page that's printed for a book in one file.
 pub fn page_of(text: Str, style: Style = :kitchen) -> Text {
   book = Book.read([("f", text)])
-  report.write(book, Plan.of(book), style)
+  plan = Plan.of(book)
+  report.write(book, plan, Schedule.of(book, plan), style)
 }
 
 pub fn notes_on(text: Str) -> List<Text> {

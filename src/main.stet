@@ -7,6 +7,7 @@ import system
 import ./book { Book }
 import ./plan { Plan }
 import ./report
+import ./schedule { Schedule }
 import ./wording { Style }
 
 // Scales nested recipes to whole batches, and prints a working order, a shopping list and the
@@ -27,7 +28,8 @@ fn complain(exit_code: u8, message: Str) -> u8 {
 
 fn page_for(files: [(Text, Text)], style: Style) -> Text {
   book = Book.read(files)
-  report.write(book, Plan.of(book), style)
+  plan = Plan.of(book)
+  report.write(book, plan, Schedule.of(book, plan), style)
 }
 
 fn main() -> u8 {

@@ -455,6 +455,43 @@ test "a recipe that isn't made doesn't pick a total's unit" with scenarios {
   expect_page(text, expected)
 }
 
+test "with no steps, the calendar is empty, and it comes before the notes" with scenarios {
+  text = """
+    recipe fig jam
+      makes 2 jars
+      figs: 1 kg
+    want
+      fig jam: 2 jars
+    stock
+      fig jam: 2 jars
+    calendar
+      from 2027-09-04
+    """
+  expected = """
+    WORKING ORDER
+
+    Nothing to prepare.
+
+    SHOPPING LIST
+
+    Nothing to buy.
+
+    LEFTOVERS
+
+    Nothing will be left over.
+
+    CALENDAR
+
+    Nothing to prepare.
+
+    NOTES
+
+    - fig jam needn't be made: the stock covers what's needed (2 jars).
+
+    """
+  expect_page(text, expected)
+}
+
 test "a file can't send commands to the terminal" with scenarios {
   with_tool(() => {
     write_file("in", "recipe a\u{1b}\n makes 1\n b\u{1b}: 1\n > \u{1b}[2J\nwant\n a\u{1b}: 1")

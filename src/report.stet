@@ -3,17 +3,23 @@ import printf
 import unicode
 import ./amount { Amount }
 import ./book { Book }
+import ./days { Day }
 import ./fraction { Fraction, Rounding }
 import ./plan { Balance, Plan, Step }
 import ./remarks
+import ./schedule { Schedule, Span }
 import ./wording { Style }
 
-pub fn write(book: Book, plan: Plan, style: Style) -> Text {
+pub fn write(book: Book, plan: Plan, schedule: Schedule?, style: Style) -> Text {
   var sections: List<Text> = [
     section("WORKING ORDER", working_order(plan, style), if_empty: "Nothing to prepare."),
     section("SHOPPING LIST", shopping_list(plan, style), if_empty: "Nothing to buy."),
     section("LEFTOVERS", leftovers(plan, style), if_empty: "Nothing will be left over."),
   ]
+
+  if schedule is some(dates) {
+    sections.push(section("CALENDAR", calendar(plan, dates), if_empty: "Nothing to prepare."))
+  }
 
   notes = remarks.about(book, plan, style).map(remark => as_line("- {remark}"))
   if not notes.is_empty() { sections.push("NOTES\n\n" + notes.join("")) }
@@ -73,6 +79,24 @@ fn leftovers(plan: Plan, style: Style) -> Text {
   }
 
   unicode.format_table(rows, [])
+}
+
+fn calendar(plan: Plan, schedule: Schedule) -> Text {
+  var work = Map<Day, Text>()
+  for at, span in schedule.spans {
+    work.get_or_insert(span.start, "").add(as_line("   {task(at + 1, plan.steps[at], span)}"))
+  }
+
+  work.keys().sorted().map(day => "{days.write(day)}\n{work[day]}").join("\n")
+}
+
+fn task(number: Int, step: Step, span: Span) -> Text {
+  what = "{step.scaled.name.text} (step {number})"
+  if span.ready == span.start {
+    "make {what}"
+  } else {
+    "start {what}, ready {days.write(span.ready)}"
+  }
 }
 
 fn needed_and_stock(balance: Balance, style: Style) -> Text {

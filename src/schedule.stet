@@ -1,0 +1,125 @@
+// Puts a finished plan on the calendar. It changes none of the plan's amounts.
+import ./book { Book, Calendar, Market, NameKey, Recipe }
+import ./days { Day, Week }
+import ./plan { Plan, Step }
+import ./problem { Problem }
+
+pub data Span { start: Day, ready: Day }
+
+// There's a span for each of the plan's steps.
+pub data Schedule { spans: List<Span> }
+
+// Returns none if the book has no calendar.
+pub fn Schedule.of(book: Book, plan: Plan) -> Schedule? {
+  calendar = try book.calendar
+  markets = binding_markets(book, plan)
+  earliest = earliest_spans(plan.steps, markets, calendar)
+  Schedule { spans: put_off(plan.steps, earliest, markets, calendar.week) }
+}
+
+// Market dates only count for the names on the shopping list.
+fn binding_markets(book: Book, plan: Plan) -> Map<NameKey, Market> {
+  var markets = Map<NameKey, Market>()
+  for balance in plan.balances {
+    if not balance.bought.is_zero() and book.markets.get(balance.name.key) is some(market) {
+      markets[balance.name.key] = market
+    }
+  }
+
+  markets
+}
+
+fn earliest_spans(steps: [Step], markets: Map<NameKey, Market>, calendar: Calendar) -> List<Span> {
+  var spans = List<Span>(), ready = Map<NameKey, Day>()
+  for step in steps {
+    span = earliest_span(step.scaled, ready, markets, calendar)
+    ready[step.scaled.name.key] = span.ready
+    spans.push(span)
+  }
+
+  spans
+}
+
+// `ready` has the day on which each of the preparations that are made can be ready.
+fn earliest_span(
+  recipe: Recipe,
+  ready: Map<NameKey, Day>,
+  markets: Map<NameKey, Market>,
+  calendar: Calendar,
+) -> Span {
+  var at_hand = calendar.from
+  for entry in recipe.ingredients {
+    if ready.get(entry.name.key) is some(day) { at_hand = max(at_hand, day) }
+    if markets.get(entry.name.key) is some(market) { at_hand = max(at_hand, market.first) }
+  }
+
+  start = Day.of(days.first_working_day(calendar.week, at_hand)) else fail too_late(recipe)
+  if first_to_end(recipe, markets) is some(market) and market.last < start {
+    fail market.place.problem(
+      "{recipe.name.text} can't start before {days.write(start)}, but the market for "
+        + "{market.name.text} ends on {days.write(market.last)}"
+    )
+  }
+
+  wait = recipe.takes else return Span { start, ready: start }
+  Span { start, ready: days.after(start, wait.days) else fail too_late(recipe) }
+}
+
+fn first_to_end(recipe: Recipe, markets: Map<NameKey, Market>) -> Market? {
+  var first: Market? = none
+  for entry in recipe.ingredients {
+    market = markets.get(entry.name.key) else continue
+    if first is some(other) and other.last <= market.last { continue }
+    first = market
+  }
+
+  first
+}
+
+fn too_late(recipe: Recipe) -> Problem {
+  cause = recipe.takes.map(wait => " (see its `takes` line, at {wait.place.text()})") else ""
+  recipe.place.problem("{recipe.name.text} would be ready after 9999-12-31{cause}")
+}
+
+// Starts each step that goes into another as late as it can. Going backward, a step's users all
+// have their days by its turn.
+fn put_off(
+  steps: [Step],
+  earliest: [Span],
+  markets: Map<NameKey, Market>,
+  week: Week,
+) -> List<Span> {
+  var spans = copy earliest, first_uses = Map<NameKey, Day>()
+  for at, step in reverse steps {
+    recipe = step.scaled
+    if first_uses.get(recipe.name.key) is some(due) {
+      spans[at] = latest_span(recipe, earliest[at], due, markets, week)
+    }
+
+    note_uses(edit first_uses, recipe, spans[at].start)
+  }
+
+  spans
+}
+
+// The earliest span is ready by `due`, so there's always one that is.
+fn latest_span(
+  recipe: Recipe,
+  earliest: Span,
+  due: Day,
+  markets: Map<NameKey, Market>,
+  week: Week,
+) -> Span {
+  length = earliest.ready - earliest.start
+  var limit = due - length
+  if first_to_end(recipe, markets) is some(market) { limit = min(limit, market.last) }
+  start = days.last_working_day(week, limit)
+  Span { start, ready: start + length }
+}
+
+fn note_uses(edit first_uses: Map<NameKey, Day>, recipe: Recipe, day: Day) {
+  for entry in recipe.ingredients {
+    edit first = first_uses.get_or_insert(entry.name.key, day)
+    first = min(first, day)
+  }
+}
