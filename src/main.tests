@@ -492,6 +492,92 @@ test "with no steps, the calendar is empty, and it comes before the notes" with 
   expect_page(text, expected)
 }
 
+test "fresh things are bought day by day, and each purchase is rounded up" with scenarios {
+  text = """
+    recipe marmalade
+      makes 2 jars
+      soaked peel: 500 g
+      lemon juice: 1/3 l
+      sugar: 1 kg
+      salt: 1 tsp
+    recipe soaked peel
+      makes 500 g
+      takes 3 days
+      bitter oranges: 2 kg
+      lemon juice: 1/3 l
+      sugar: 200 g
+      salt: 20 g
+    recipe syrup
+      makes 1 l
+      lemon juice: 100 ml
+      sugar: 500 g
+    want
+      marmalade: 2 jars
+      syrup: 1 l
+    stock
+      lemon juice: 100 ml
+      sugar: 500 g
+    calendar
+      from 2028-02-20
+    market
+      lemon juice: 2027-11-01 to 2028-03-31
+      bitter oranges: 2028-02-27 to 2028-03-15
+    """
+  expected = """
+    WORKING ORDER
+
+    1. soaked peel: 1 batch, making 500 g
+       (500 g for marmalade)
+       bitter oranges  2 kg
+       lemon juice     about 333 ml
+       sugar           200 g
+       salt            20 g
+
+    2. marmalade: 1 batch, making 2 jars
+       (2 jars for the shelf)
+       soaked peel  500 g
+       lemon juice  about 333 ml
+       sugar        1 kg
+       salt         1 tsp
+
+    3. syrup: 1 batch, making 1 l
+       (1 l for the shelf)
+       lemon juice  100 ml
+       sugar        500 g
+
+    SHOPPING LIST
+
+    bitter oranges  2 kg
+    lemon juice     about 667 ml  (about 767 ml needed, 100 ml in stock)
+    salt            20 g
+    salt            1 tsp
+    sugar           1.2 kg        (1.7 kg needed, 500 g in stock)
+
+    LEFTOVERS
+
+    Nothing will be left over.
+
+    CALENDAR
+
+    Sun 2028-02-20
+       make syrup (step 3)
+
+    Sun 2028-02-27
+       buy bitter oranges: 2 kg
+       buy lemon juice: about 334 ml
+       buy salt: 20 g
+       buy sugar: 1.2 kg
+       start soaked peel (step 1), ready Wed 2028-03-01
+
+    Wed 2028-03-01
+       buy lemon juice: about 334 ml
+       buy salt: 1 tsp
+       make marmalade (step 2)
+
+    """
+  expect_page(text, expected)
+}
+
 test "a file can't send commands to the terminal" with scenarios {
   with_tool(() => {
     write_file("in", "recipe a\u{1b}\n makes 1\n b\u{1b}: 1\n > \u{1b}[2J\nwant\n a\u{1b}: 1")

@@ -18,7 +18,9 @@ pub fn write(book: Book, plan: Plan, schedule: Schedule?, style: Style) -> Text 
   ]
 
   if schedule is some(dates) {
-    sections.push(section("CALENDAR", calendar(plan, dates), if_empty: "Nothing to prepare."))
+    sections.push(
+      section("CALENDAR", calendar(plan, dates, style), if_empty: "Nothing to prepare.")
+    )
   }
 
   notes = remarks.about(book, plan, style).map(remark => as_line("- {remark}"))
@@ -81,8 +83,13 @@ fn leftovers(plan: Plan, style: Style) -> Text {
   unicode.format_table(rows, [])
 }
 
-fn calendar(plan: Plan, schedule: Schedule) -> Text {
+fn calendar(plan: Plan, schedule: Schedule, style: Style) -> Text {
   var work = Map<Day, Text>()
+  for purchase in schedule.purchases {
+    amount = style.write(purchase.amount, :up)
+    work.get_or_insert(purchase.day, "").add(as_line("   buy {purchase.name.text}: {amount}"))
+  }
+
   for at, span in schedule.spans {
     work.get_or_insert(span.start, "").add(as_line("   {task(at + 1, plan.steps[at], span)}"))
   }

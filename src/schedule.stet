@@ -3,18 +3,20 @@ import ./book { Book, Calendar, Market, NameKey, Recipe }
 import ./days { Day, Week }
 import ./plan { Plan, Step }
 import ./problem { Problem }
+import ./purchases { Purchase }
 
 pub data Span { start: Day, ready: Day }
 
-// There's a span for each of the plan's steps.
-pub data Schedule { spans: List<Span> }
+// There's a span for each of the plan's steps. The purchases are in the shopping list's order.
+pub data Schedule { spans: List<Span>, purchases: List<Purchase> }
 
 // Returns none if the book has no calendar.
 pub fn Schedule.of(book: Book, plan: Plan) -> Schedule? {
   calendar = try book.calendar
   markets = binding_markets(book, plan)
   earliest = earliest_spans(plan.steps, markets, calendar)
-  Schedule { spans: put_off(plan.steps, earliest, markets, calendar.week) }
+  spans = put_off(plan.steps, earliest, markets, calendar.week)
+  Schedule { spans, purchases: purchases.of(book, plan, spans.map(span => span.start)) }
 }
 
 // Market dates only count for the names on the shopping list.
