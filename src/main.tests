@@ -578,6 +578,104 @@ test "fresh things are bought day by day, and each purchase is rounded up" with 
   expect_page(text, expected)
 }
 
+test "the notes on market dates come last, and what's in stock has no market" with scenarios {
+  text = """
+    recipe pickles
+      makes 3 jars
+      takes 14 days
+      turnips: 2 kg
+      beets: 1/3 kg
+      brine: 1 l
+    recipe brine
+      makes 1 l
+      takes 30 days
+      salt: 70 g
+    recipe fig jam
+      makes 2 jars
+      figs: 1 kg
+    want
+      pickles: 3 jars
+    stock
+      brine: 1 l
+      turnips: 2 kg
+    conversions
+      slat: 1 cup = 280 g
+    calendar
+      from 2027-12-24
+    market
+      turnips: 2027-10-01 to 2027-10-31
+      figs: 2027-08-01 to 2027-09-15
+      Olivs: 2027-10-15 to 2027-11-30
+      figgs: 2027-08-01 to 2027-09-15
+    """
+  expected = """
+    WORKING ORDER
+
+    1. pickles: 1 batch, making 3 jars
+       (3 jars for the shelf)
+       turnips  2 kg
+       beets    1/3 kg
+       brine    1 l
+
+    SHOPPING LIST
+
+    beets  1/3 kg
+
+    LEFTOVERS
+
+    Nothing will be left over.
+
+    CALENDAR
+
+    Fri 2027-12-24
+       buy beets: 1/3 kg
+       start pickles (step 1), ready Fri 2028-01-07
+
+    NOTES
+
+    - brine needn't be made: the stock covers what's needed (1 l).
+    - slat has a conversion, but no recipe mentions it. Is it spelled the same way?
+    - figgs has market dates, but no recipe mentions it. Is it spelled the same way?
+    - Olivs has market dates, but no recipe mentions it. Is it spelled the same way?
+
+    """
+  with_tool(() => {
+    write_file("book.txt", text)
+    expect run_command("--exact book.txt") == CommandResult { stdout: expected }
+  })
+}
+
+test "without a calendar, waits and market dates change nothing" with scenarios {
+  text = """
+    recipe fig jam
+      makes 2 jars
+      takes 1 day
+      figs: 1 kg
+    want
+      fig jam: 3 jars
+    market
+      figs: 2027-08-01 to 2027-09-15
+      figgs: 2027-08-01 to 2027-09-15
+    """
+  expected = """
+    WORKING ORDER
+
+    1. fig jam: 2 batches, making 4 jars
+       (3 jars for the shelf)
+       figs  2 kg
+
+    SHOPPING LIST
+
+    figs  2 kg
+
+    LEFTOVERS
+
+    fig jam  1 jar
+
+    """
+  expect_page(text, expected)
+}
+
 test "a file can't send commands to the terminal" with scenarios {
   with_tool(() => {
     write_file("in", "recipe a\u{1b}\n makes 1\n b\u{1b}: 1\n > \u{1b}[2J\nwant\n a\u{1b}: 1")

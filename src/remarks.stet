@@ -9,7 +9,7 @@ import ./wording { Style }
 const spelling_question = "Is it spelled the same way?"
 
 pub fn about(book: Book, plan: Plan, style: Style) -> List<Text> {
-  about_stock(plan, style) + about_purchases(plan) + about_conversions(book)
+  about_stock(plan, style) + about_purchases(plan) + about_conversions(book) + about_markets(book)
 }
 
 fn about_stock(plan: Plan, style: Style) -> List<Text> {
@@ -67,17 +67,28 @@ fn about_purchases(plan: Plan) -> List<Text> {
 }
 
 fn about_conversions(book: Book) -> List<Text> {
+  unmentioned(book.conversions.map(conversion => conversion.name), book).map(name => {
+    "{name.text} has a conversion, but no recipe mentions it. {spelling_question}"
+  })
+}
+
+// Without a calendar, no market dates are used.
+fn about_markets(book: Book) -> List<Text> {
+  if book.calendar is none { return [] }
+  unmentioned(book.markets.map((_, market) => market.name), book).map(name => {
+    "{name.text} has market dates, but no recipe mentions it. {spelling_question}"
+  })
+}
+
+// The first spelling of each of the names that's neither a recipe nor an ingredient, sorted.
+fn unmentioned(names: [Name], book: Book) -> List<Name> {
   var unused = Map<NameKey, Name>()
-  for conversion in book.conversions {
-    _ = unused.get_or_insert(conversion.name.key, conversion.name)
-  }
+  for name in names { _ = unused.get_or_insert(name.key, name) }
 
   for key, recipe in book.recipes {
     unused.swap_remove(key)
     for entry in recipe.ingredients { unused.swap_remove(entry.name.key) }
   }
 
-  unused.values().sorted_by(name => name.key.folded[..]).map(name => {
-    "{name.text} has a conversion, but no recipe mentions it. {spelling_question}"
-  })
+  unused.values().sorted_by(name => name.key.folded[..])
 }

@@ -155,3 +155,12 @@ test "each name with a conversion is in a recipe, or else gets one note" (
 
   expect notes_on(text) == expected
 }
+
+test "market dates get a note unless a recipe mentions the name, made or not" {
+  dates = "2027-08-01 to 2027-09-15"
+  others = "recipe jam\n makes 1\n figs: 1\ncalendar\n from 2027-09-01\nmarket\n"
+  expect remarks_on(" okra: 1\n{others} SALT: {dates}\n Figs: {dates}\n Okra: {dates}") == [
+    "okra is in stock, but no recipe mentions it. Is it spelled the same way?",
+    "Okra has market dates, but no recipe mentions it. Is it spelled the same way?",
+  ]
+}
