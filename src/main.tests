@@ -676,11 +676,240 @@ test "without a calendar, waits and market dates change nothing" with scenarios 
   expect_page(text, expected)
 }
 
+test "the calendar says what to buy and start on each day" with scenarios {
+  cards = """
+    recipe makdous
+      makes 4 jars
+      takes 2 days
+      baby eggplants: 4 kg
+      walnut filling: 600 g
+        makes 400 g
+        walnuts: 250 g
+        pepper paste: 120 g
+      olive oil: 1 l
+    recipe pepper paste
+      makes 500 g
+      takes 7 days
+      red peppers: 3 kg
+      olive oil: 2 tbsp
+    recipe labneh balls
+      makes 3 jars
+      labneh: 1 kg
+        makes 750 g
+        takes 3 days
+        goat yogurt: 2 kg
+      pepper paste: 50 g
+      olive oil: 750 ml
+    """
+  fall = """
+    want
+      makdous: 12 jars
+      labneh balls: 6 jars
+    stock
+      olive oil: 3 l
+    calendar
+      from 2027-09-01
+      on Sat Sun
+    market
+      red peppers: 2027-08-15 to 2027-10-10
+      baby eggplants: 2027-09-20 to 2027-10-31
+    """
+  expected = """
+    WORKING ORDER
+
+    1. pepper paste: 2 batches, making 1 kg
+       (600 g for walnut filling, 100 g for labneh balls)
+       red peppers  6 kg
+       olive oil    4 tbsp
+
+    2. walnut filling: 5 batches, making 2 kg
+       (1.8 kg for makdous)
+       walnuts       1.25 kg
+       pepper paste  600 g
+
+    3. makdous: 3 batches, making 12 jars
+       (12 jars for the shelf)
+       baby eggplants  12 kg
+       walnut filling  1.8 kg
+       olive oil       3 l
+
+    4. labneh: 3 batches, making 2.25 kg
+       (2 kg for labneh balls)
+       goat yogurt  6 kg
+
+    5. labneh balls: 2 batches, making 6 jars
+       (6 jars for the shelf)
+       labneh        2 kg
+       pepper paste  100 g
+       olive oil     1.5 l
+
+    SHOPPING LIST
+
+    baby eggplants  12 kg
+    goat yogurt     6 kg
+    olive oil       1.56 l   (4.56 l needed, 3 l in stock)
+    red peppers     6 kg
+    walnuts         1.25 kg
+
+    LEFTOVERS
+
+    labneh          250 g
+    pepper paste    300 g
+    walnut filling  200 g
+
+    CALENDAR
+
+    Sat 2027-09-04
+       buy red peppers: 6 kg
+       start pepper paste (step 1), ready Sat 2027-09-11
+
+    Sun 2027-09-05
+       buy goat yogurt: 6 kg
+       start labneh (step 4), ready Wed 2027-09-08
+
+    Sat 2027-09-11
+       make labneh balls (step 5)
+
+    Sat 2027-09-25
+       buy baby eggplants: 12 kg
+       buy olive oil: 1.56 l
+       buy walnuts: 1.25 kg
+       make walnut filling (step 2)
+       start makdous (step 3), ready Mon 2027-09-27
+
+    """
+  with_tool(() => {
+    write_file("recipes.txt", cards)
+    write_file("fall.txt", fall)
+    expect run_command("recipes.txt fall.txt") == CommandResult { stdout: expected }
+  })
+}
+
+test "a preparation starts on its market's last working day, if its user comes later"
+    with scenarios {
+  text = """
+    recipe makdous
+      makes 4 jars
+      takes 1 day
+      baby eggplants: 4 kg
+      filling: 400 g
+    recipe filling
+      makes 400 g
+      takes 0 days
+      pepper paste: 100 g
+    recipe pepper paste
+      makes 500 g
+      takes 7 days
+      red peppers: 3 kg
+    want
+      makdous: 4 jars
+      pepper paste: 300 g
+    stock
+      pepper paste: 100 g
+    market
+      Red Peppers: 2027-08-15 to 2027-09-30
+      baby eggplants: 2027-10-20 to 2027-10-20
+    calendar
+      on WED mon
+      from 2027-09-01
+    """
+  expected = """
+    WORKING ORDER
+
+    1. pepper paste: 1 batch, making 500 g
+       (300 g for the shelf, 100 g for filling; 100 g in stock)
+       red peppers  3 kg
+
+    2. filling: 1 batch, making 400 g
+       (400 g for makdous)
+       pepper paste  100 g
+
+    3. makdous: 1 batch, making 4 jars
+       (4 jars for the shelf)
+       baby eggplants  4 kg
+       filling         400 g
+
+    SHOPPING LIST
+
+    baby eggplants  4 kg
+    red peppers     3 kg
+
+    LEFTOVERS
+
+    pepper paste  200 g
+
+    CALENDAR
+
+    Wed 2027-09-29
+       buy red peppers: 3 kg
+       start pepper paste (step 1), ready Wed 2027-10-06
+
+    Wed 2027-10-20
+       buy baby eggplants: 4 kg
+       make filling (step 2)
+       start makdous (step 3), ready Thu 2027-10-21
+
+    """
+  expect_page(text, expected)
+}
+
+fn expect_mistake(text: Str, message: Str) {
+  with_tool(() => {
+    write_file("book.txt", text)
+    expect run_command("book.txt") == CommandResult { exit_code: 1, stderr: "mouneh: {message}\n" }
+  })
+}
+
+test "a step that would miss its market stops the plan" with scenarios {
+  text = """
+    recipe makdous
+      makes 4 jars
+      baby eggplants: 4 kg
+      pepper paste: 100 g
+        makes 500 g
+        takes 9 days
+        red peppers: 3 kg
+    want
+      makdous: 4 jars
+    calendar
+      from 2027-09-04
+      on Sat Sun
+    market
+      red peppers: 2027-08-15 to 2027-10-10
+      baby eggplants: 2027-09-01 to 2027-09-17
+    """
+  expect_mistake(
+    text,
+    "book.txt:15: makdous can't start before Sat 2027-09-18, but the market for baby eggplants "
+      + "ends on Fri 2027-09-17",
+  )
+}
+
+test "a date that doesn't exist stops the plan, even without a calendar" with scenarios {
+  text = """
+    recipe marmalade
+      makes 2 jars
+      bitter oranges: 1 kg
+    want
+      marmalade: 2 jars
+    market
+      bitter oranges: 2027-01-10 to 2027-02-29
+    """
+  expect_mistake(
+    text,
+    "book.txt:7: `2027-02-29` isn't a date that exists, written as in 2027-09-04",
+  )
+}
+
 test "a file can't send commands to the terminal" with scenarios {
   with_tool(() => {
     write_file("in", "recipe a\u{1b}\n makes 1\n b\u{1b}: 1\n > \u{1b}[2J\nwant\n a\u{1b}: 1")
     output = run_command("in").stdout
     expect output.contains("1 batch") and not output.has('\u{1b}')
+
+    write_file("dates", "calendar\n from 2027-09-01\nmarket\n c\u{1b}: 2027-09-01 to 2027-09-02")
+    dated = run_command("in dates").stdout
+    expect dated.contains("   buy b") and not dated.has('\u{1b}')
   })
 }
 
@@ -692,9 +921,23 @@ test "a reader that goes away ends the tool with 141" with scenarios {
   })
 }
 
+const dates = """
+  recipe candied figs
+    makes 1 jar
+    takes 3 days
+    syrup: 1 cup
+  want
+    candied figs: 1 jar
+  calendar
+    from 2027-09-01
+    on Sat Sun
+  market
+    figs: 2027-09-10 to 2027-09-30
+  """
+
 // Changes one byte of a valid input, or cuts it off there.
 test "damaged input gives a plan or a problem, and never a panic" (position: u16, new_byte: u8?) {
-  var input = concat([recipes, "\n", season])
+  var input = concat([recipes, "\n", season, "\n", each("", dates)])
   index = Int(position) % input.size
   if new_byte is some(byte) { input[index] = byte } else { input.truncate(index) }
   page = page_for([("f", input.utf8_lossy())], :kitchen) catch problem {
