@@ -1,5 +1,6 @@
 // Generates a season, and checks its printed plan against a model that shares no code with the
 // program. The model counts in twelfths of a gram, which every generated amount is a multiple of.
+import time { Date }
 import ./helpers { page_of }
 
 // A recipe may call for any later thing. The last two are bought, and oil has no conversions.
@@ -35,6 +36,8 @@ fn Season.ingredients(self, thing: Thing) -> List<Item> {
   items.push(Item { thing: :salt, portion: card.salt })
   items
 }
+
+fn Season.yield_of(self, thing: Thing) -> Item { Item { thing, portion: @cards[Int(thing)].makes } }
 
 fn lines_of(items: [Item]) -> Text {
   items.map(item => "  {item.thing.name}: {item.portion.text()}\n").join("")
@@ -85,7 +88,7 @@ fn Pantry.add_item(edit self, item: Item, times: Int) {
 fn Pantry.cook(edit self, season: Season, thing: Thing, batches: Int) {
   for item in season.ingredients(thing) { @add_item(item, -batches) }
 
-  @add_item(Item { thing, portion: season.cards[Int(thing)].makes }, batches)
+  @add_item(season.yield_of(thing), batches)
 }
 
 fn Pantry.set_aside_wanted(edit self, season: Season) {
@@ -142,7 +145,7 @@ fn rows_under(title: Str, printed: Str) -> List<Text> {
   var rows = List<Text>(), heading = ""
   for line in printed.lines() {
     if line.is_empty() or line.starts_with("Nothing") { continue }
-    if ["WORKING ORDER", "SHOPPING LIST", "LEFTOVERS", "NOTES"].has(line) {
+    if ["WORKING ORDER", "SHOPPING LIST", "LEFTOVERS", "CALENDAR", "NOTES"].has(line) {
       heading = line
     } else if heading == title {
       rows.push(line.lower_ascii())
@@ -188,6 +191,247 @@ test "a cook who follows the page never runs short, and ends with its leftovers"
   for row in rows_under("LEFTOVERS", printed) { pantry.add_row(row, -1) }
 
   expect pantry == Pantry {}
+}
+
+type FewDays = Int where 0 <= it <= 9
+type Stall { opens: FewDays, weeks: FewDays, more_days: FewDays }
+
+// The model counts days from this Sunday, and finds each one by trying them all.
+const sunday = Date { year: 2027, month: 12, day: 19 }
+const weekdays: List<Text> = ["sun", "mon", "tue", "wed", "thu", "fri", "sat"]
+const horizon = 100
+
+// With no day ticked in `on`, there's no `on` line.
+type Dates { from: FewDays, on: [Bool; 7], takes: [FewDays; 4], salt: Stall?, oil: Stall? }
+
+fn date_of(day: Int) -> Text { "{sunday.plus_days(day) else panic("it's this century")}" }
+fn heading_of(day: Int) -> Text { "{weekdays[day % 7]} {date_of(day)}" }
+fn Stall.first(self) -> Int { 2 * @opens }
+fn Stall.last(self) -> Int { @first() + 7 * @weeks + @more_days }
+fn Dates.works(self, day: Int) -> Bool { day >= @from and (@on[day % 7] or not @on.has(true)) }
+
+fn Dates.stall(self, thing: Thing) -> Stall? {
+  if thing is :salt { @salt } else if thing is :oil { @oil } else { none }
+}
+
+// Salt's market is on line 2, and oil's on line 3.
+fn Dates.added_to(self, season: Season) -> Text {
+  var text = "market\n"
+  for thing in [Thing.salt, Thing.oil] {
+    if @stall(thing) is some(stall) {
+      text.add("  {thing.name}: {date_of(stall.first())} to {date_of(stall.last())}")
+    }
+
+    text.add("\n")
+  }
+
+  text.add("calendar\n  from {date_of(@from)}\n")
+  if @on.has(true) { text.add("  on") }
+  for at, is_worked in @on {
+    if is_worked { text.add(" {weekdays[at]}") }
+  }
+
+  for line in season.text().lines() {
+    text.add("\n{line}")
+    if line.lower_ascii().strip_prefix("recipe ") is some(name) {
+      text.add("\n  takes {@takes[Int(thing_named(name))]} days")
+    }
+  }
+
+  text
+}
+
+fn thing_named(name: Str) -> Thing { Thing.from_name(name) else panic("`{name}` isn't a thing") }
+
+// What's made and bought comes from the model. Only the steps' order is read from the page.
+type Diary {
+  season: Season,
+  dates: Dates,
+  answer: Answer,
+  steps: List<Thing>,
+  starts: Map<Thing, Int> = Map(),
+}
+
+fn Diary.new(season: Season, dates: Dates) -> Diary {
+  headings = rows_under("WORKING ORDER", season.printed()).filter(row => not row.starts_with(" "))
+  steps = headings.map(row => thing_named(row.words().list()[1].trim_suffix(":")))
+  Diary { season, dates, answer: season.model(), steps }
+}
+
+fn Diary.calls(self, step: Thing, thing: Thing) -> Bool {
+  @season.ingredients(step).any(item => item.thing == thing)
+}
+
+fn Diary.stalls(self, step: Thing) -> List<Stall> {
+  listed = Thing.all.filter(
+    thing => @answer.bought.shelves.any((shelf, _) => shelf.starts_with(thing.name))
+  )
+  listed.filter(thing => @calls(step, thing)).filter_map(thing => @dates.stall(thing))
+}
+
+fn Diary.ready(self, step: Thing) -> Int { @starts[step] + @dates.takes[Int(step)] }
+
+fn Diary.can_start(self, step: Thing, day: Int) -> Bool {
+  @dates.works(day)
+    and @stalls(step).all(stall => stall.first() <= day)
+    and @steps.all(other => not @calls(step, other) or @ready(other) <= day)
+}
+
+// Returns the first step that would miss a market, if there is one.
+fn Diary.pick_days(edit self) -> Thing? {
+  for step in copy @steps {
+    var day = 0
+    while not @can_start(step, day) { day += 1 }
+
+    @starts[step] = day
+    if @stalls(step).any(stall => stall.last() < day) { return step }
+  }
+
+  for step in @steps.reversed() {
+    uses = @steps.filter(user => @calls(user, step)).map(user => @starts[user])
+    if uses.is_empty() { continue }
+    stalls = @stalls(step)
+    for day in 0..horizon {
+      is_in_time = uses.all(use => day + @dates.takes[Int(step)] <= use)
+      if is_in_time
+          and @dates.works(day)
+          and stalls.all(stall => stall.first() <= day <= stall.last()) {
+        @starts[step] = day
+      }
+    }
+  }
+
+  none
+}
+
+// A day's heading, what's bought on it, and the lines of its steps.
+type Workday { heading: Text, bought: Pantry = Pantry {}, tasks: List<Text> = [] }
+
+// Cooks each day's steps, and then buys whatever the pantry owes.
+fn Diary.workdays(self) -> List<Workday> {
+  var pantry = @season.pantry(), workdays = List<Workday>()
+  for day in Set.of(@starts.values()).keys().sorted() {
+    var workday = Workday { heading: heading_of(day) }
+    for at, step in @steps {
+      if @starts[step] != day { continue }
+      pantry.cook(@season, step, @answer.batches[step.name])
+      what = "{step.name} (step {at + 1})"
+      ready = @ready(step)
+      workday.tasks.push(
+        if ready == day { "make {what}" } else { "start {what}, ready {heading_of(ready)}" }
+      )
+    }
+
+    for shelf, edit held in pantry.shelves {
+      if held >= 0 { continue }
+      is_fresh = @dates.stall(thing_named(shelf.cut(' ').0)) is not none
+      amount = if is_fresh { -held } else { @answer.bought.shelves[shelf] }
+      workday.bought.shelves[shelf] = amount
+      held += amount
+    }
+
+    workdays.push(workday)
+  }
+
+  workdays
+}
+
+fn workdays_on(printed: Str) -> List<Workday> {
+  var workdays = List<Workday>()
+  for row in rows_under("CALENDAR", printed) {
+    if not row.starts_with(" ") {
+      workdays.push(Workday { heading: row })
+      continue
+    }
+
+    edit workday = workdays[workdays.size - 1]
+    if row.strip_prefix("   buy ") is some(purchase) {
+      expect workday.tasks.is_empty()
+      workday.bought.add_row(purchase.replace(":", ""), 1)
+    } else {
+      workday.tasks.push(row.trim())
+    }
+  }
+
+  workdays
+}
+
+test "the printed calendar matches the model" (season: Season, dates: Dates) {
+  var diary = Diary(season, dates)
+  missed = diary.pick_days()
+  printed = page_of(dates.added_to(season), :exact) catch problem {
+    step = missed else panic("refused: {problem.text()}")
+    start = diary.starts[step]
+    stall = [dates.salt, dates.oil][problem.place.line - 2] else panic("it's a market's line")
+    expect stall.last() < start and diary.stalls(step).has(stall)
+    expect problem.message.lower_ascii()
+      .starts_with("{step.name} can't start before {heading_of(start)}")
+    return
+  }
+
+  expect missed is none
+  expect workdays_on(printed) == diary.workdays()
+}
+
+test "a cook who follows the calendar never lacks anything, and buys just the list" (
+  season: Season,
+  dates: Dates,
+) {
+  printed = page_of(dates.added_to(season), :exact) catch _ { return }
+  workdays = workdays_on(printed)
+  batches = season.model().batches
+  var pantry = season.pantry(), to_buy = Pantry {}
+  var arrivals = List.filled(horizon, List<Thing>())
+  for row in rows_under("SHOPPING LIST", printed) { to_buy.add_row(row, 1) }
+
+  for day in 0..horizon {
+    today = heading_of(day)
+    workday = workdays.first_where(each_day => each_day.heading == today)
+      else Workday { heading: today }
+    for shelf, amount in workday.bought.shelves {
+      if dates.stall(thing_named(shelf.cut(' ').0)) is some(stall) {
+        expect stall.first() <= day <= stall.last()
+      }
+
+      pantry.shelves.get_or_insert(shelf, 0) += amount
+      to_buy.shelves[shelf] -= amount
+    }
+
+    for step in arrivals[day] { pantry.add_item(season.yield_of(step), batches[step.name]) }
+
+    for task in workday.tasks {
+      expect dates.works(day)
+      step = thing_named(task.words().list()[1])
+      for item in season.ingredients(step) { pantry.add_item(item, -batches[step.name]) }
+
+      expect pantry.shelves.all((_, held) => held > 0)
+      wait = dates.takes[Int(step)]
+      if wait == 0 {
+        pantry.add_item(season.yield_of(step), batches[step.name])
+      } else {
+        arrivals[day + wait].push(step)
+      }
+    }
+  }
+
+  pantry.set_aside_wanted(season)
+  for row in rows_under("LEFTOVERS", printed) { pantry.add_row(row, -1) }
+
+  expect pantry == Pantry {} and to_buy.shelves.all((_, amount) => amount == 0)
+}
+
+test "dates change nothing on the page but its calendar" (season: Season, dates: Dates) {
+  style = each(Style.all)
+  printed = page_of(dates.added_to(season), style) catch _ { return }
+  (before, some(rest)) = printed.cut_text("\nCALENDAR\n") else panic("there's no calendar")
+  notes = rest.cut_text("\nNOTES\n").1.map(lines => "\nNOTES\n{lines}") else ""
+
+  // Oil's market may be for a name that no recipe mentions.
+  others = notes.lines()
+    .filter(line => not line.contains("has market dates"))
+    .map(line => "{line}\n")
+    .join("")
+  expect (before + others).trim_suffix("\nNOTES\n\n") == page_of(season.text(), style)
 }
 
 // Every figure in this season's plan ends in a third or in two thirds. The two together tell
