@@ -1,5 +1,7 @@
 // Generates a season, and checks its printed plan against a model that shares no code with the
 // program. The model counts in twelfths of a gram, which every generated amount is a multiple of.
+import arrays
+import random { Rng }
 import time { Date }
 import ./helpers { page_of }
 
@@ -356,7 +358,40 @@ fn workdays_on(printed: Str) -> List<Workday> {
   workdays
 }
 
-test "the printed calendar matches the model" (season: Season, dates: Dates) {
+// Generated recipes seldom call for each other, and generated markets seldom end in mid-season. So
+// each test also tries variations in which they often do.
+fn variations(season: Season, dates: Dates, seed: u64) -> List<(Season, Dates)> {
+  var rng = random.new(seed), all: List<(Season, Dates)> = [(season, dates)]
+  for _ in 0..10 {
+    var tangled = season
+    for edit card in tangled.cards {
+      things = [Thing.filling, Thing.paste, Thing.brine, Thing.oil].filter(_ => rng.below(2) == 0)
+      card.others = things.map(thing => Item { thing, portion: card.salt })
+      if rng.below(2) == 0 { card.wanted = card.makes }
+    }
+
+    on = arrays.map(dates.on, _ => rng.below(2) == 0)
+    takes = arrays.map(dates.takes, _ => FewDays(rng.below(10)))
+    salt = stall_of(edit rng, weeks: 9)
+    oil = stall_of(edit rng, weeks: 1)
+    all.push((tangled, Dates { ..dates, on, takes, salt, oil }))
+  }
+
+  all
+}
+
+fn stall_of(edit rng: Rng, weeks: FewDays) -> Stall? {
+  if rng.below(4) == 0 { return none }
+  Stall { opens: rng.below(10), weeks, more_days: rng.below(10) }
+}
+
+test "the printed calendar matches the model" (season: Season, dates: Dates, seed: u64) {
+  for (varied, its_dates) in variations(season, dates, seed) {
+    compare_with_model(varied, its_dates)
+  }
+}
+
+fn compare_with_model(season: Season, dates: Dates) {
   var diary = Diary(season, dates)
   missed = diary.pick_days()
   printed = page_of(dates.added_to(season), :exact) catch problem {
@@ -376,7 +411,12 @@ test "the printed calendar matches the model" (season: Season, dates: Dates) {
 test "a cook who follows the calendar never lacks anything, and buys just the list" (
   season: Season,
   dates: Dates,
+  seed: u64,
 ) {
+  for (varied, its_dates) in variations(season, dates, seed) { follow_calendar(varied, its_dates) }
+}
+
+fn follow_calendar(season: Season, dates: Dates) {
   printed = page_of(dates.added_to(season), :exact) catch _ { return }
   workdays = workdays_on(printed)
   batches = season.model().batches
