@@ -12,6 +12,7 @@ spec fn is_times(scaled: Amount, amount: Amount, batches: Nat) -> Bool {
 spec fn Step.scales(self, recipe: Recipe) -> Bool {
   @scaled.name == recipe.name
     and @scaled.method == recipe.method
+    and @scaled.takes == recipe.takes
     and is_times(@scaled.makes, recipe.makes, @batches)
     and @scaled.ingredients.size == recipe.ingredients.size
     and every at, entry in recipe.ingredients {
@@ -30,7 +31,7 @@ spec fn follow_the_book(steps: [Step], book: Book) -> Bool {
 }
 
 // No recipe is made twice, and no step calls for what it or a later step makes.
-spec fn are_in_working_order(steps: [Step]) -> Bool {
+pub spec fn are_in_working_order(steps: [Step]) -> Bool {
   every later in 0..steps.size {
     every at in 0..=later {
       not order.calls_for(steps[at].scaled, steps[later].scaled)

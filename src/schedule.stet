@@ -1,7 +1,10 @@
 // Puts a finished plan on the calendar. It changes none of the plan's amounts.
+part schedule_rules
+
 import ./book { Book, Calendar, Market, NameKey, Recipe }
-import ./days { Day, Week }
-import ./plan { Plan, Step }
+import ./days { Day }
+import ./order
+import ./plan { Plan, Step, are_in_working_order }
 import ./problem { Problem }
 import ./purchases { Purchase }
 
@@ -12,15 +15,29 @@ pub data Schedule { spans: List<Span>, purchases: List<Purchase> }
 
 // Returns none if the book has no calendar.
 pub fn Schedule.of(book: Book, plan: Plan) -> Schedule? {
+  proved require are_in_working_order(plan.steps)
+  claim if succeeds and book.calendar is some(calendar) {
+    result is some(schedule)
+      and fit_the_calendar(schedule.spans, plan.steps, calendar)
+      and wait_for_preparations(schedule.spans, plan.steps)
+      and keep_to_markets(schedule.spans, plan, book)
+  }
+
+  claim if book.calendar is none { succeeds and result is none }
+
   calendar = try book.calendar
   markets = binding_markets(book, plan)
   earliest = earliest_spans(plan.steps, markets, calendar)
-  spans = put_off(plan.steps, earliest, markets, calendar.week)
+  spans = put_off(plan.steps, earliest, markets, calendar)
   Schedule { spans, purchases: purchases.of(book, plan, spans.map(span => span.start)) }
 }
 
 // Market dates only count for the names on the shopping list.
 fn binding_markets(book: Book, plan: Plan) -> Map<NameKey, Market> {
+  claim every key: NameKey {
+    result.get(key) == if is_on_the_list(key, plan) { book.markets.get(key) } else { none }
+  }
+
   var markets = Map<NameKey, Market>()
   for balance in plan.balances {
     if not balance.bought.is_zero() and book.markets.get(balance.name.key) is some(market) {
@@ -32,8 +49,14 @@ fn binding_markets(book: Book, plan: Plan) -> Map<NameKey, Market> {
 }
 
 fn earliest_spans(steps: [Step], markets: Map<NameKey, Market>, calendar: Calendar) -> List<Span> {
+  proved require are_in_working_order(steps)
+  claim if succeeds { are_workable(result, steps, markets, calendar) }
+
   var spans = List<Span>(), ready = Map<NameKey, Day>()
-  for step in steps {
+  for at, step in steps {
+    invariant are_workable(spans, steps[..at], markets, calendar)
+    invariant every done in 0..at { ready.get(steps[done].scaled.name.key) == spans[done].ready }
+
     span = earliest_span(step.scaled, ready, markets, calendar)
     ready[step.scaled.name.key] = span.ready
     spans.push(span)
@@ -49,6 +72,16 @@ fn earliest_span(
   markets: Map<NameKey, Market>,
   calendar: Calendar,
 ) -> Span {
+  claim if succeeds {
+    result.fits(recipe, calendar) and is_in_season(recipe, result.start, markets)
+  }
+
+  claim if succeeds {
+    every entry in recipe.ingredients {
+      if ready.get(entry.name.key) is some(day) { day <= result.start }
+    }
+  }
+
   var at_hand = calendar.from
   for entry in recipe.ingredients {
     if ready.get(entry.name.key) is some(day) { at_hand = max(at_hand, day) }
@@ -68,6 +101,16 @@ fn earliest_span(
 }
 
 fn first_to_end(recipe: Recipe, markets: Map<NameKey, Market>) -> Market? {
+  claim every entry in recipe.ingredients {
+    if markets.get(entry.name.key) is some(market) {
+      result is some(first) and first.last <= market.last
+    }
+  }
+
+  claim if result is some(first) {
+    any entry in recipe.ingredients { markets.get(entry.name.key) == first }
+  }
+
   var first: Market? = none
   for entry in recipe.ingredients {
     market = markets.get(entry.name.key) else continue
@@ -89,13 +132,30 @@ fn put_off(
   steps: [Step],
   earliest: [Span],
   markets: Map<NameKey, Market>,
-  week: Week,
+  calendar: Calendar,
 ) -> List<Span> {
+  proved require are_in_working_order(steps) and are_workable(earliest, steps, markets, calendar)
+  claim are_workable(result, steps, markets, calendar)
+
   var spans = copy earliest, first_uses = Map<NameKey, Day>()
   for at, step in reverse steps {
+    invariant are_workable(spans, steps, markets, calendar)
+    invariant every earlier in 0..at { spans[earlier] == earliest[earlier] }
+    invariant every user in at..steps.size {
+      every entry in steps[user].scaled.ingredients {
+        first_uses.get(entry.name.key) is some(first) and first <= spans[user].start
+      }
+    }
+
+    invariant every earlier in 0..at {
+      if first_uses.get(steps[earlier].scaled.name.key) is some(first) {
+        earliest[earlier].ready <= first
+      }
+    }
+
     recipe = step.scaled
     if first_uses.get(recipe.name.key) is some(due) {
-      spans[at] = latest_span(recipe, earliest[at], due, markets, week)
+      spans[at] = latest_span(recipe, earliest[at], due, markets, calendar)
     }
 
     note_uses(edit first_uses, recipe, spans[at].start)
@@ -110,16 +170,31 @@ fn latest_span(
   earliest: Span,
   due: Day,
   markets: Map<NameKey, Market>,
-  week: Week,
+  calendar: Calendar,
 ) -> Span {
+  proved require earliest.fits(recipe, calendar),
+    is_in_season(recipe, earliest.start, markets),
+    earliest.ready <= due
+  claim result.fits(recipe, calendar) and is_in_season(recipe, result.start, markets)
+  claim earliest.start <= result.start and result.ready <= due
+
   length = earliest.ready - earliest.start
   var limit = due - length
   if first_to_end(recipe, markets) is some(market) { limit = min(limit, market.last) }
-  start = days.last_working_day(week, limit)
+  start = days.last_working_day(calendar.week, limit)
   Span { start, ready: start + length }
 }
 
 fn note_uses(edit first_uses: Map<NameKey, Day>, recipe: Recipe, day: Day) {
+  claim every key: NameKey {
+    first_uses.get(key)
+      == if any entry in recipe.ingredients { entry.name.key == key } {
+        min((old first_uses).get(key) else day, day)
+      } else {
+        (old first_uses).get(key)
+      }
+  }
+
   for entry in recipe.ingredients {
     edit first = first_uses.get_or_insert(entry.name.key, day)
     first = min(first, day)
