@@ -6,10 +6,49 @@ import ./days { Day }
 // So much of the thing, needed or bought on one day.
 pub data Lot { day: Day, amount: Nat }
 
+pub spec fn total_by(day: Int, lots: [Lot]) -> Int {
+  lots.sum(lot => if lot.day <= day { lot.amount.value() } else { 0 })
+}
+
+pub spec fn total_of(lots: [Lot]) -> Int { lots.sum(lot => lot.amount.value()) }
+
+// No day lacks anything, and in all, just what the stock doesn't cover is bought.
+pub spec fn are_enough(bought: [Lot], needs: [Lot], stock: Nat) -> Bool {
+  total_of(bought) == max(total_of(needs) - stock.value(), 0) and every day: Int {
+    stock.value() + total_by(day, bought) >= total_by(day, needs)
+  }
+}
+
 // Gives the stock to the earliest days, and buys just what each day then lacks.
 pub fn day_by_day(needs: [Lot], stock: Nat) -> List<Lot> {
+  claim are_enough(result, needs, stock)
+  claim every day: Int {
+    total_by(day, result) == max(total_by(day, needs) - stock.value(), 0)
+  }
+
+  claim every later in 0..result.size {
+    every earlier in 0..later { result[earlier].day < result[later].day }
+  }
+
+  claim every lot in result { lot.amount.value() > 0 }
+
+  in_order = needs.sorted_by(lot => lot.day)
   var bought = List<Lot>(), left = stock
-  for need in needs.sorted_by(lot => lot.day) {
+  for at, need in in_order {
+    invariant left.value() == max(stock.value() - total_of(in_order[..at]), 0)
+    invariant total_of(bought) == max(total_of(in_order[..at]) - stock.value(), 0)
+    invariant every day: Int {
+      total_by(day, bought) == max(total_by(day, in_order[..at]) - stock.value(), 0)
+    }
+
+    invariant every later in 0..bought.size {
+      every earlier in 0..later { bought[earlier].day < bought[later].day }
+    }
+
+    invariant every lot in bought {
+      lot.amount.value() > 0 and at > 0 and lot.day <= in_order[at - 1].day
+    }
+
     if left.checked_sub(need.amount) is some(rest) {
       left = rest
       continue
@@ -30,12 +69,19 @@ pub fn day_by_day(needs: [Lot], stock: Nat) -> List<Lot> {
 
 // Buys all that the stock doesn't cover on the first day that lacks some.
 pub fn all_at_once(needs: [Lot], stock: Nat) -> List<Lot> {
+  claim are_enough(result, needs, stock) and result.size <= 1
+  claim every lot in result {
+    total_by(lot.day - 1, needs) <= stock.value() < total_by(lot.day, needs)
+  }
+
   lacking = day_by_day(needs, stock)
   first = lacking.first() else return []
   [Lot { day: first.day, amount: total(lacking) }]
 }
 
 pub fn total(lots: [Lot]) -> Nat {
+  claim result.value() == total_of(lots)
+
   var sum = Nat.zero()
   for lot in lots { sum = sum.add(lot.amount) }
 
