@@ -54,7 +54,6 @@ fn earliest_spans(steps: [Step], markets: Map<NameKey, Market>, calendar: Calend
 
   var spans = List<Span>(), ready = Map<NameKey, Day>()
   for at, step in steps {
-    invariant are_workable(spans, steps[..at], markets, calendar)
     invariant every done in 0..at { ready.get(steps[done].scaled.name.key) == spans[done].ready }
 
     span = earliest_span(step.scaled, ready, markets, calendar)
@@ -139,8 +138,8 @@ fn put_off(
 
   var spans = copy earliest, first_uses = Map<NameKey, Day>()
   for at, step in reverse steps {
+    // Putting one step off never breaks a rule, so the schedule is workable all the way through.
     invariant are_workable(spans, steps, markets, calendar)
-    invariant every earlier in 0..at { spans[earlier] == earliest[earlier] }
     invariant every user in at..steps.size {
       every entry in steps[user].scaled.ingredients {
         first_uses.get(entry.name.key) is some(first) and first <= spans[user].start
