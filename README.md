@@ -3,6 +3,7 @@
 Plans a fall's preserving. It reads recipes that contain other recipes, the jars wanted and the
 stock on hand. It prints the scaled recipes in working order, a shopping list and the leftovers.
 All the demand for a shared preparation is added up before it's rounded to whole batches.
+Given a calendar, it also says what to buy and start on each day.
 
     stet build
     tmp/main example/recipes.txt example/this-fall.txt
@@ -97,6 +98,54 @@ pepper paste  100 g
 - **Printed amounts** say "about" if they were rounded: up on the shopping list, down for leftovers,
   and to the nearest in recipes. `--exact` prints fractions, and rounds nothing.
 
+## Putting it on a calendar
+
+Add `takes 7 days` to the recipe for pepper paste above, and these two sections:
+
+```text
+calendar
+  from 2027-09-04    # The first day.
+  on Sat Sun         # The working days. Without this line, it's every day.
+
+market
+  baby eggplants: 2027-09-20 to 2027-10-31    # Both ends are included.
+```
+
+The page then goes on, after the leftovers and before any notes:
+
+```text
+CALENDAR
+
+Sat 2027-09-18
+   buy red peppers: 6 kg
+   start pepper paste (step 1), ready Sat 2027-09-25
+
+Sat 2027-09-25
+   buy baby eggplants: 8 kg
+   buy walnuts: 250 g
+   make walnut filling (step 2)
+   make makdous (step 3)
+```
+
+- **`takes`** is in whole days, and is 0 if it's left out. However many batches there are, a step is
+  ready that many days after it starts, working days or not, and can be used that day.
+- **A step's earliest day** is the first working day when every preparation that it calls for can be
+  ready, and everything that it calls for has come to market. Only preparations made this year
+  count, and only the market dates of names on the shopping list. Those bind every step that calls
+  for them, whatever is in stock.
+- **A step starts** on its earliest day if it goes into no other. Otherwise it starts on the last
+  working day, within its own market dates, that has it ready for every step that calls for it.
+- **Purchases** follow the stock, which goes to the earliest days first. A name with market dates is
+  bought day by day, just what that day's steps lack. Anything else is bought all at once, on the
+  first day that lacks some. Each line of the shopping list is treated separately, in its own unit,
+  and each purchase is rounded up unless `--exact` is given.
+- **Mistakes** include a step whose earliest day is after one of its markets ends, a step that would
+  be ready after 9999-12-31, and market dates for something with a recipe. There's one `from`, one
+  `on` at most, and no second `takes` for a recipe or market line for a name. A market name that no
+  recipe mentions gets a note.
+- **Without a `calendar`,** there are no dates on the page and no notes on them, but badly written
+  `takes` and `market` lines are still mistakes.
+
 ## What's proved, and what's tested
 
 The proofs start from the recipes, conversions, wanted jars and stock as they were read, and end at
@@ -114,23 +163,41 @@ the plan, in exact amounts, that's handed over for printing. These hold for ever
   own conversions links them. Each of those conversions holds exactly as it was given, and units of
   one measure keep their sizes.
 
+These hold for every calendar that's handed over for printing (src/schedule_rules.stet):
+
+- Each step starts on a working day, no earlier than `from`, and is ready just as many days later as
+  its recipe takes. Which weekday a date falls on is only tested.
+- No step starts before a step that it calls for is ready.
+- No step starts outside the market dates of a name on the shopping list that it calls for.
+
+Given one thing's stock and its needs by day, its purchases are proved to leave no day short, to
+come to just what the stock doesn't cover, and to fall on the days that the rules above give
+(src/lots.stet). Gathering those needs from the steps is only tested. That each line's purchases add
+up to exactly the shopping list is checked on every run.
+
 Also proved: multiplying and dividing fractions is exact, and rounding one goes the way that's asked,
 by less than one step. The proofs rely on the claims of Stet's libraries for big numbers and graphs.
 
-They don't say that a plan is always reached. A few things are checked on every run, and would stop
-the program with no plan, such as that a common divisor goes in evenly and that a thing's amounts
-convert to each other.
+They don't say that a plan or a calendar is always reached. A few things are checked on every run,
+and would stop the program with no plan, such as that a common divisor goes in evenly and that a
+thing's amounts convert to each other.
 
 Only tested:
 
-- **Reading the files.** That covers their lines and numbers, which recipe a line belongs to, which
-  names match, and each unit's spellings, measure and size.
+- **Reading the files.** That covers their lines, numbers and dates, which recipe a line belongs to,
+  which names match, and each unit's spellings, measure and size.
 - **What's refused.** Good files get a plan, and a mistake is reported at its line.
+- **Which of its possible days a step gets,** the earliest or the latest, and which names are bought
+  day by day.
 - **Printing.** That covers which unit a total is in, which way each figure is rounded, the line in
-  parentheses under a step's heading, and the notes.
+  parentheses under a step's heading, the calendar's lines and the notes.
 
 Generated seasons, with names in mixed case, are compared with a separate model, and are "cooked"
 from the page that `--exact` prints to see that nothing runs short. The notes on near matches are
 compared with a plain reading of their rule. Books are planned with and without the recipes that
 aren't made, to see that those change nothing that's bought or left over. A script runs 100,000
 recipes, each with its own purchase.
+
+Generated calendars are compared with a model that tries every day, and are cooked from day by day.
+Their pages are also compared with those for no dates, to see that nothing else changes. Another
+script puts 100,000 recipes on a calendar.
