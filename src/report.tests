@@ -1,6 +1,5 @@
 // Generates a season, and checks its printed plan against a model that shares no code with the
 // program. The model counts in twelfths of a gram, which every generated amount is a multiple of.
-import arrays
 import random { Rng }
 import time { Date }
 import ./helpers { page_of }
@@ -370,8 +369,10 @@ fn variations(season: Season, dates: Dates, seed: u64) -> List<(Season, Dates)> 
       if rng.below(2) == 0 { card.wanted = card.makes }
     }
 
-    on = arrays.map(dates.on, _ => rng.below(2) == 0)
-    takes = arrays.map(dates.takes, _ => FewDays(rng.below(10)))
+    var on = dates.on, takes = dates.takes
+    for edit is_worked in on { is_worked = rng.below(2) == 0 }
+    for edit wait in takes { wait = rng.below(10) }
+
     salt = stall_of(edit rng, weeks: 9)
     oil = stall_of(edit rng, weeks: 1)
     all.push((tangled, Dates { ..dates, on, takes, salt, oil }))
