@@ -1,9 +1,9 @@
 # Notes
 
 ## Open questions
-- **Does a line with a zero amount, such as `pepper paste: 0 g`, tie a step's dates?** Taken as yes,
-  since such a line already counts in the working order. So the step waits for that preparation if
-  it's made, and keeps to that market if the name is on the shopping list. Nothing is bought for it.
+- **Does the rest of a fresh thing's packet keep until a later day?** Taken as yes, like stock. So a
+  name with market dates and a packet is only bought again when the earlier packets run out. New
+  packets for each day could come to more than the shopping list, against rules 12 and 13.
 
 ## Rules that must always hold
 1. We never run short: what's in stock, made and bought covers every recipe and every jar wanted.
@@ -23,6 +23,8 @@
 12. We never lack anything on the day that it's needed, and before rounding, the days' purchases add
     up to exactly the shopping list.
 13. Dates never change how much is made, bought or left over.
+14. What a packet counts for is only ever bought in whole packets, on the list and on each day.
+15. Packets never change what's made, and a book without any has no sign of them on its page.
 
 ## Other rules
 - Jars in stock count toward those wanted, so wanting 12 jars with 2 in stock calls for 10 more.
@@ -38,11 +40,14 @@
 - A comma in a number is refused, since `1,500` could mean two things.
 - Singular and plural are one unit for bag, bottle, box, bunch, clove, crate, glass, handful, head,
   jar, pinch, sack and tin. Any other unit of the family's has to be spelled alike, case included.
-- Purchases aren't rounded to whole things or packets, so the list may say 2 1/2 heads of garlic.
+- Without a packet, a purchase isn't rounded to whole things, so the list may say 2 1/2 heads.
+- A packet is written like any amount to buy, so `1/2 kg` is 500 g, and `1/3 kg` is about 334 g.
+- A packet that converts to none of its name's lines does nothing, and gets no note.
 - Leftovers include stock that wasn't touched, and jars beyond those wanted.
-- Totals are in the unit of the yield, or else of the first stock line, or else of the largest use in
-  one batch of a recipe that's made this year. A tie goes to the use that would come first in the
-  working order if the book had only those recipes.
+- Totals are in the unit of the yield or the packet, or else of the first stock line, or else of the
+  largest use in one batch of a recipe that's made this year. A tie goes to the use that would come
+  first in the working order if the book had only those recipes.
+- A packet picks the unit even if none is bought, or no recipe mentions the name.
 - The yield picks the unit even if its recipe isn't made. With `makes 1 kg`, 2 lb of jam in stock is
   left over as about 907 g.
 - A recipe that isn't made can change the order of the steps and of one name's lines, and whether
@@ -56,8 +61,8 @@
 - In a near match, `٢` is the same digit as `2`, a stretched Arabic word is the same as a plain one,
   and `œ` and `ß` count as two letters. The note spells the name as its first line on the list does.
 - A name with unused conversions gets one note, spelled as in the first of them.
-- The notes on stock come first, then those on near matches, on conversions and on market dates. Each
-  kind is sorted by name, as the shopping list is. Notes don't change the exit code.
+- The notes on stock come first, then those on near matches, conversions, market dates and packets.
+  Each kind is sorted by name, as the shopping list is. Notes don't change the exit code.
 - A recipe's line whose first word is `takes` is never an ingredient, just as with `makes`. It needs
   the word `day` or `days`, and either goes with any number.
 - Dates are written as `2027-09-04`, in digits of any script. Weekdays have three letters and spaces
@@ -65,9 +70,12 @@
 - All the `calendar` sections are one calendar, so `from` and `on` may be in different files.
 - A name's second market line, and market dates for something with a recipe, are mistakes even
   without a `calendar`.
+- A line with a zero amount, such as `pepper paste: 0 g`, ties a step's dates. The step waits for
+  that preparation if it's made, and keeps to that market if the name is on the shopping list.
+  Nothing is bought for the line.
 - A preparation that's also wanted for the shelf still starts as late as it can.
 - If one of a name's lines is on the shopping list, its market dates bind the steps that call for it
   in any measure.
 - If several of a step's markets end too soon, the mistake names the one that ends first. A step
   that would be ready after 9999-12-31 is reported at its recipe, with its `takes` line if it has one.
-- Each day's purchase is rounded up by itself, so as printed they may come to more than the list.
+- Each day's figure is rounded up by itself, so as printed they may come to more than the list.
