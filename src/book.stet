@@ -1,4 +1,4 @@
-// What the family's files say: recipes, conversions, the jars wanted, the stock on hand and dates.
+// What the family's files say: recipes, conversions, the jars wanted, the stock, packets and dates.
 import big { Nat }
 import unicode
 import ./amount { Amount, in_ascii }
@@ -43,6 +43,7 @@ pub type Book {
   pub readonly conversions: List<Conversion> = [],
   pub readonly wanted: List<Entry> = [],
   pub readonly stock: List<Entry> = [],
+  pub readonly packets: Map<NameKey, Entry> = Map(),
   pub readonly calendar: Calendar? = none,
   pub readonly markets: Map<NameKey, Market> = Map(),
 }
@@ -62,7 +63,7 @@ type Draft {
 type CalendarDraft { heading: Place? = none, from: Day? = none, week: Week? = none }
 
 // What a line allows under it. A recipe holds the position of its draft.
-type Section = recipe(Int) | conversions | want | stock | calendar | market | nothing
+type Section = recipe(Int) | conversions | want | stock | packets | calendar | market | nothing
 
 // Takes each file's name and contents. Any file may hold any of the sections.
 pub fn Book.read(files: [(Text, Text)]) -> Book {
@@ -91,6 +92,14 @@ pub fn Book.read(files: [(Text, Text)]) -> Book {
     }
   }
 
+  for key, packet in book.packets {
+    if book.recipes.get(key) is some(recipe) {
+      fail packet.place.problem(
+        "{packet.name.text} has a recipe, at {recipe.place.text()}, so it can't have a packet"
+      )
+    }
+  }
+
   book.calendar = calendar.finish()
   book
 }
@@ -105,11 +114,12 @@ fn read_heading(line: Line, edit drafts: List<Draft>) -> Section {
     "conversions" => :conversions
     "want" => :want
     "stock" => :stock
+    "packets" => :packets
     "calendar" => :calendar
     "market" => :market
     else => fail line.place.problem(
-      "expected `recipe NAME`, `conversions`, `want`, `stock`, `calendar` or `market`, with its "
-        + "lines indented under it"
+      "expected `recipe NAME`, `conversions`, `want`, `stock`, `packets`, `calendar` or `market`, "
+        + "with its lines indented under it"
     )
   }
 }
@@ -131,6 +141,7 @@ fn Book.read_line(
     :conversions => @conversions.push(read_conversion(line))
     :want => @wanted.push(read_entry(line))
     :stock => @stock.push(read_entry(line))
+    :packets => @add_packet(read_entry(line))
     :calendar => calendar.read_line(line)
     :market => @add_market(read_market(line))
     :nothing => fail line.place.problem("nothing can be indented under the line above")
@@ -180,6 +191,16 @@ fn Book.add_recipe(edit self, take draft: Draft) {
   }
 
   @recipes.put(name.key, Recipe { place, name, makes, takes, ingredients, method })
+}
+
+fn Book.add_packet(edit self, take packet: Entry) {
+  Entry { place, name, amount } = packet
+  if amount.value.is_zero() { fail place.problem("a packet has to be more than zero") }
+  if @packets.get(name.key) is some(first) {
+    fail place.problem("{name.text} already has a packet, at {first.place.text()}")
+  }
+
+  @packets.put(name.key, packet)
 }
 
 fn Book.add_market(edit self, take market: Market) {

@@ -229,6 +229,12 @@ test "a mistake is reported with its line" {
     ("conversions\n oil: 1 l", "f:2: expected a conversion"),
     ("conversions\n oil: 0 l = 1 g", "f:2: this amount has to be more than zero"),
     ("conversions\n oil: 1 l = 0 g", "f:2: this amount has to be more than zero"),
+    ("packets\n 1 kg", "f:2: expected a name, a colon and an amount"),
+    ("packets\n sugar: 2 x 500 g", "f:2: `2 x 500 g` isn't an amount"),
+    ("packets\n sugar: 1 kg\n  figs: 2", "f:3: nothing can be indented"),
+    ("packets\n sugar: 0/3", "f:2: a packet has to be more than zero"),
+    ("packets\n oil: 1 l\npackets\n Oil: 1 tin", "f:4: Oil already has a packet, at f:2"),
+    ("packets\n B: 1\nrecipe a\n makes 1\n b: 1\n  makes 1\n  c: 1", "f:2: B has a recipe, at f:5"),
     ("stock\ncalendar\ncalendar\n on Sat", "f:2: the calendar needs a line such as `from"),
     ("calendar\n from 2027-09-31", "f:2: `2027-09-31` isn't a date that exists"),
     ("calendar\n from 2027-09-04 2027-09-05", "f:2: `2027-09-04 2027-09-05` isn't a date"),

@@ -11,8 +11,9 @@ import ./schedule { Schedule }
 import ./wording { Style }
 
 // Scales nested recipes to whole batches, and prints a working order, a shopping list and the
-// leftovers. Between them, the files hold `recipe NAME`, `conversions`, `want`, `stock`, `calendar`
-// and `market` sections, each with its lines indented under it. README.md shows how to write them.
+// leftovers. Between them, the files hold `recipe NAME`, `conversions`, `want`, `stock`, `packets`,
+// `calendar` and `market` sections, each with its lines indented under it. README.md shows how to
+// write them.
 data Options {
   files: Files,
   exact: Bool,  // print every amount as an exact fraction

@@ -901,6 +901,27 @@ test "a date that doesn't exist stops the plan, even without a calendar" with sc
   )
 }
 
+test "a packet of zero, a second one or one for a preparation stops the plan" with scenarios {
+  text = """
+    recipe fig jam
+      makes 3 jars
+      sugar: 700 g
+    want
+      fig jam: 3 jars
+    packets
+
+    """
+  expect_mistake(text + "  sugar: 0 kg\n", "book.txt:7: a packet has to be more than zero")
+  expect_mistake(
+    text + "  sugar: 1 kg\n  SUGAR: 5 kg\n",
+    "book.txt:8: SUGAR already has a packet, at book.txt:7",
+  )
+  expect_mistake(
+    text + "  sugar: 1 kg\n  fig jam: 1 jar\n",
+    "book.txt:8: fig jam has a recipe, at book.txt:1, so it can't have a packet",
+  )
+}
+
 test "a file can't send commands to the terminal" with scenarios {
   with_tool(() => {
     write_file("in", "recipe a\u{1b}\n makes 1\n b\u{1b}: 1\n > \u{1b}[2J\nwant\n a\u{1b}: 1")
