@@ -6,10 +6,11 @@ import big { Nat }
 // `user` is the position of the pool whose recipe calls for this.
 pub data Use { user: Size, per_batch: Nat }
 
-pub type BatchSize = Nat where not it.is_zero()
+// The size of a batch or a packet.
+pub type WholeSize = Nat where not it.is_zero()
 
 // All the demand for one thing. It has a batch size if it's made, and none if it's bought.
-pub data Pool { wanted: Nat, uses: List<Use>, stock: Nat, batch_size: BatchSize? }
+pub data Pool { wanted: Nat, uses: List<Use>, stock: Nat, batch_size: WholeSize? }
 
 pub data Outcome { needed: Nat, batches: Nat, bought: Nat, left_over: Nat }
 
@@ -88,11 +89,18 @@ fn settle(pool: Pool, needed: Nat) -> Outcome {
   short = needed.checked_sub(pool.stock) else panic("the stock is less than what's needed")
   size = pool.batch_size
     else return Outcome { needed, batches: zero, bought: short, left_over: zero }
-  division = short.div_rem(size) else panic("a batch size isn't zero")
-  if division.remainder.is_zero() {
-    return Outcome { needed, batches: division.quotient, bought: zero, left_over: zero }
-  }
+  (batches, left_over) = cover(short, size)
+  Outcome { needed, batches, bought: zero, left_over }
+}
 
-  left_over = size.checked_sub(division.remainder) else panic("a remainder is less than a batch")
-  Outcome { needed, batches: division.quotient.add(Nat.from_u64(1)), bought: zero, left_over }
+// Returns the fewest batches or packets of `size` that cover `short`, and what they have to spare.
+pub fn cover(short: Nat, size: WholeSize) -> (Nat, Nat) {
+  claim result.0.value() * size.value() == short.value() + result.1.value()
+  claim result.1.value() < size.value()
+
+  division = short.div_rem(size) else panic("the size isn't zero")
+  if division.remainder.is_zero() { return (division.quotient, Nat.zero()) }
+
+  spare = size.checked_sub(division.remainder) else panic("a remainder is less than its divisor")
+  (division.quotient.add(Nat.from_u64(1)), spare)
 }

@@ -4,7 +4,7 @@ fn pool(batch_size: u64, wanted: u64 = 0, stock: u64 = 0, uses: [(Size, u64)] = 
     wanted: Nat.from_u64(wanted),
     uses: uses.map(((user, amount)) => Use { user, per_batch: Nat.from_u64(amount) }),
     stock: Nat.from_u64(stock),
-    batch_size: BatchSize.of(Nat.from_u64(batch_size)),
+    batch_size: WholeSize.of(Nat.from_u64(batch_size)),
   }
 }
 

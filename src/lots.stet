@@ -1,6 +1,7 @@
 // Decides how much of one thing to buy on each day. This module knows nothing of names or units:
 // its amounts are numerators over one denominator, which the caller keeps.
 import big { Nat }
+import ./batches { WholeSize }
 import ./days { Day }
 
 // So much of the thing, needed or bought on one day.
@@ -77,6 +78,25 @@ pub fn all_at_once(needs: [Lot], stock: Nat) -> List<Lot> {
   lacking = day_by_day(needs, stock)
   first = lacking.first() else return []
   [Lot { day: first.day, amount: total(lacking) }]
+}
+
+// Turns the lots that are lacking, in order of their days, into whole packets. What one day's
+// packets have to spare goes to the next, so no more are bought than if it were all on one day.
+pub fn in_packets(lacking: [Lot], size: WholeSize) -> List<Lot> {
+  var bought = List<Lot>(), spare = Nat.zero()
+  for lot in lacking {
+    if spare.checked_sub(lot.amount) is some(rest) {
+      spare = rest
+      continue
+    }
+
+    short = lot.amount.checked_sub(spare) else panic("what's spare is less than the lot")
+    (packets, rest) = batches.cover(short, size)
+    bought.push(Lot { day: lot.day, amount: packets.mul(size) })
+    spare = rest
+  }
+
+  bought
 }
 
 pub fn total(lots: [Lot]) -> Nat {

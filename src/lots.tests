@@ -16,3 +16,12 @@ test "what keeps is all bought on the first day that lacks some" {
   expect all_at_once(needs(), Nat.from_u64(7)) == lots_of([(9, 2)])
   expect all_at_once(needs(), Nat.from_u64(9)) == []
 }
+
+test "what a packet has to spare goes to later days, which may then buy nothing" {
+  lacking = lots_of([(1, 4), (5, 3), (9, 2)])
+  expect in_packets(lacking, Nat.from_u64(1)) == lacking
+  expect in_packets(lacking, Nat.from_u64(3)) == lots_of([(1, 6), (5, 3)])
+  expect in_packets(lacking, Nat.from_u64(7)) == lots_of([(1, 7), (9, 7)])
+  expect in_packets(lacking, Nat.from_u64(10)) == lots_of([(1, 10)])
+  expect in_packets([], Nat.from_u64(10)) == []
+}

@@ -2,7 +2,7 @@
 import big { Nat }
 import ./account { Account, Thing, asked_in }
 import ./amount { Amount }
-import ./batches { BatchSize, Pool, Use }
+import ./batches { WholeSize, Pool, Use }
 import ./converter
 import ./fraction { Fraction }
 import ./ratio { Ratio }
@@ -189,7 +189,7 @@ pub fn Scale.pool(self, account: Account) -> Pool {
     }
   }
 
-  batch_size = account.recipe.map(recipe => BatchSize(@numerator(thing, recipe.makes)))
+  batch_size = account.recipe.map(recipe => WholeSize(@numerator(thing, recipe.makes)))
   Pool { wanted, uses, stock: @stock(account), batch_size }
 }
 
