@@ -1,6 +1,6 @@
 // One thing's demand and stock, and the terms in which claims tie those to the book's lines.
 import ./amount { Amount }
-import ./book { Book, Entry, Name, Recipe }
+import ./book { Book, Entry, Name, NameKey, Recipe }
 import ./converter { Converter }
 import ./order
 import ./ratio { Ratio }
@@ -16,6 +16,7 @@ pub data Demand { user: Size?, amount: Amount }
 pub data Account {
   thing: Thing,
   recipe: Recipe? = none,
+  packet: Amount? = none,
   demands: List<Demand> = [],
   stock: List<Entry> = [],
 }
@@ -27,6 +28,12 @@ pub spec fn Thing.is_measured_in(self, unit: Unit) -> Bool {
 // Whether a line of the book is about this thing.
 pub spec fn Thing.covers(self, entry: Entry) -> Bool {
   entry.name.key == @name.key and @is_measured_in(entry.amount.unit)
+}
+
+// Its name's packet counts for a thing if the one converts to the other.
+pub spec fn Thing.packet_in(self, packets: Map<NameKey, Entry>) -> Amount? {
+  packet = packets.get(@name.key) else return none
+  if @is_measured_in(packet.amount.unit) { packet.amount } else { none }
 }
 
 pub spec fn Thing.amounts_in(self, entries: [Entry]) -> [Amount] {
@@ -60,6 +67,7 @@ pub spec fn Account.asked_by(self, user: Size?) -> [Amount] { asked_in(@demands,
 // All of the account's amounts convert to each other.
 pub spec fn Account.is_measured_alike(self) -> Bool {
   @yields_its_thing()
+    and (if @packet is some(packet) { @thing.is_measured_in(packet.unit) })
     and (every demand in @demands { @thing.is_measured_in(demand.amount.unit) })
     and every entry in @stock { @thing.is_measured_in(entry.amount.unit) }
 }

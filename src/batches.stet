@@ -1,6 +1,6 @@
 // Decides how many batches to make and how much to buy. This module knows nothing of names or
-// units: a pool's amounts are numerators over one denominator, which the caller keeps. Batches are
-// whole, so that denominator serves for every answer too.
+// units: a pool's amounts are numerators over one denominator, which the caller keeps. Batches and
+// packets are whole, so that denominator serves for every answer too.
 import big { Nat }
 
 // `user` is the position of the pool whose recipe calls for this.
@@ -10,9 +10,16 @@ pub data Use { user: Size, per_batch: Nat }
 pub type WholeSize = Nat where not it.is_zero()
 
 // All the demand for one thing. It has a batch size if it's made, and none if it's bought.
-pub data Pool { wanted: Nat, uses: List<Use>, stock: Nat, batch_size: WholeSize? }
+pub data Pool {
+  wanted: Nat,
+  uses: List<Use>,
+  stock: Nat,
+  batch_size: WholeSize?,
+  packet_size: WholeSize?,
+}
 
-pub data Outcome { needed: Nat, batches: Nat, bought: Nat, left_over: Nat }
+// If the pool has a packet size, `packets` is how many of those are `bought`.
+pub data Outcome { needed: Nat, batches: Nat, packets: Nat, bought: Nat, left_over: Nat }
 
 pub spec fn demand(pool: Pool, earlier: [Outcome]) -> Int {
   pool.wanted.value() + pool.uses.sum(use => taken_by(use, earlier))
@@ -32,11 +39,15 @@ pub spec fn is_balanced(pool: Pool, outcome: Outcome) -> Bool {
   supply(pool, outcome) == outcome.needed.value() + outcome.left_over.value()
 }
 
-// No batch could be left out, nothing that has a recipe is bought, and nothing bought is left over.
+// No batch or packet could be left out, nothing that has a recipe is bought, and nothing that's
+// bought loose is left over.
 pub spec fn is_thrifty(pool: Pool, outcome: Outcome) -> Bool {
   if pool.batch_size is some(size) {
     outcome.bought.value() == 0
       and (outcome.batches.value() == 0 or outcome.left_over.value() < size.value())
+  } else if pool.packet_size is some(size) {
+    outcome.batches.value() == 0
+      and (outcome.bought.value() == 0 or outcome.left_over.value() < size.value())
   } else {
     outcome.batches.value() == 0 and (outcome.bought.value() == 0 or outcome.left_over.value() == 0)
   }
@@ -82,15 +93,18 @@ fn settle(pool: Pool, needed: Nat) -> Outcome {
   claim result.needed == needed and is_balanced(pool, result) and is_thrifty(pool, result)
 
   zero = Nat.zero()
-  if pool.stock.checked_sub(needed) is some(left_over) {
-    return Outcome { needed, batches: zero, bought: zero, left_over }
-  }
+  nothing = Outcome { needed, batches: zero, packets: zero, bought: zero, left_over: zero }
+  if pool.stock.checked_sub(needed) is some(left_over) { return Outcome { ..nothing, left_over } }
 
   short = needed.checked_sub(pool.stock) else panic("the stock is less than what's needed")
-  size = pool.batch_size
-    else return Outcome { needed, batches: zero, bought: short, left_over: zero }
-  (batches, left_over) = cover(short, size)
-  Outcome { needed, batches, bought: zero, left_over }
+  if pool.batch_size is some(size) {
+    (batches, left_over) = cover(short, size)
+    return Outcome { ..nothing, batches, left_over }
+  }
+
+  size = pool.packet_size else return Outcome { ..nothing, bought: short }
+  (packets, left_over) = cover(short, size)
+  Outcome { ..nothing, packets, bought: packets.mul(size), left_over }
 }
 
 // Returns the fewest batches or packets of `size` that cover `short`, and what they have to spare.

@@ -5,6 +5,7 @@ fn pool(batch_size: u64, wanted: u64 = 0, stock: u64 = 0, uses: [(Size, u64)] = 
     uses: uses.map(((user, amount)) => Use { user, per_batch: Nat.from_u64(amount) }),
     stock: Nat.from_u64(stock),
     batch_size: WholeSize.of(Nat.from_u64(batch_size)),
+    packet_size: none,
   }
 }
 
@@ -35,4 +36,20 @@ test "stock is taken off before rounding" {
 test "a preparation that's in stock needs no ingredients" {
   expect show([pool(4, wanted: 3, stock: 3), pool(0, stock: 7, uses: [(0, 100)])])
     == ["need 3 make 0 buy 0 keep 0", "need 0 make 0 buy 0 keep 7"]
+}
+
+test "what's lacking is bought in the fewest packets that cover it" {
+  packet_size = WholeSize(Nat.from_u64(500))
+  pools = [99, 100, 600, 1200].map(stock => Pool {
+    ..pool(0, wanted: 600, stock: u64(stock)),
+    packet_size,
+  })
+
+  expect settle_all(pools).map(outcome => "{outcome.packets}") == ["2", "1", "0", "0"]
+  expect show(pools) == [
+    "need 600 make 0 buy 1000 keep 499",
+    "need 600 make 0 buy 500 keep 0",
+    "need 600 make 0 buy 0 keep 0",
+    "need 600 make 0 buy 0 keep 600",
+  ]
 }

@@ -9,6 +9,7 @@ import ./units { Measure, Unit }
 
 type Ledger {
   converters: Converters,
+  packets: Map<NameKey, Entry>,
   accounts: List<Account> = [],
   positions: Map<(NameKey, Measure), Size> = Map(),  // by the name and the base measure
 
@@ -86,7 +87,7 @@ pub fn accounts_of(book: Book) -> List<Account> {
     }
   }
 
-  var ledger = Ledger { converters: Converters.learn(book.conversions) }
+  var ledger = Ledger { converters: Converters.learn(book.conversions), packets: book.packets }
   recipes = order.working_order(book).reversed()
   for at, recipe in recipes {
     invariant ledger.recipes == recipes[..at] and ledger.accounts.size == at
@@ -159,14 +160,24 @@ fn Ledger.find_or_open(edit self, name: Name, unit: Unit) -> Size {
     and @accounts[result].thing.is_measured_in(unit)
   claim identical(@accounts, old @accounts)
     or (result == old @accounts.size
-      and identical(@accounts, old @accounts + [Account { thing: @accounts[result].thing }]))
+      and identical(
+        @accounts,
+        old @accounts
+          + [Account { thing: @accounts[result].thing, packet: @accounts[result].packet }],
+      ))
   claim identical(self, Ledger { ..old self, accounts: @accounts, positions: @positions })
 
   converter = @converters.of(name.key)
   base = converter.base(unit.measure)
   position = @positions.get_or_insert((name.key, base), @accounts.size)
   if position == @accounts.size {
-    @accounts.push(Account { thing: Thing { name, converter, base } })
+    var account = Account { thing: Thing { name, converter, base } }
+    if @packets.get(name.key) is some(packet)
+        and converter.base(packet.amount.unit.measure) == base {
+      account.packet = packet.amount
+    }
+
+    @accounts.push(account)
   }
 
   position

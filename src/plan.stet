@@ -21,6 +21,9 @@ pub data Share { user: Text?, amount: Amount }
 // A thing is `unused` if it's in stock but no recipe makes it or calls for it in that measure.
 pub type Role = preparation | ingredient | unused
 
+// How a thing is sold, and how many of those are bought, which may be none.
+pub data Packets { size: Amount, count: Nat }
+
 // What becomes of one thing. The fractions are in `unit`.
 pub data Balance {
   thing: ProofOnly<Thing>,
@@ -31,6 +34,7 @@ pub data Balance {
   stock: Fraction,
   bought: Fraction,
   left_over: Fraction,
+  packets: Packets?,
 }
 
 // `scaled` is the recipe for all of the batches together.
@@ -181,6 +185,7 @@ fn balance_of(
     stock: scale.fraction(thing, pool.stock, unit),
     bought: scale.fraction(thing, outcome.bought, unit),
     left_over: scale.fraction(thing, outcome.left_over, unit),
+    packets: account.packet.map(size => Packets { size, count: outcome.packets }),
   }
 }
 

@@ -86,6 +86,24 @@ test "a thing that isn't in stock is bought in the unit of its largest use" {
     == "oil (l) 1 7/200, 0, 1 7/200, 0"
 }
 
+test "a packet gives the totals their unit, whether or not any is bought" {
+  text = "recipe a\n makes 1\n oil: 5 cups\nwant\n a: 1\npackets\n OIL: 3/4 l\nstock\n"
+  expect balances_of(text)[1] == "oil (l) 1 1/5, 0, 1 1/2, 3/10"
+  expect balances_of(text + " oil: 30 tbsp")[1] == "oil (l) 1 1/5, 9/20, 3/4, 0"
+  expect balances_of(text + " oil: 10 cups")[1] == "oil (l) 1 1/5, 2 2/5, 0, 1 1/5"
+  expect balances_of("stock\n oil: 1 cup\npackets\n oil: 1 l") == ["oil (l) 0, 6/25, 0, 6/25"]
+}
+
+test "a packet counts just for what converts to its unit" {
+  text = "recipe a\n makes 1\n oil: 1 l\n oil: 230 g\nwant\n a: 1\npackets\n oil: 1 tin\n"
+  loose: List<Text> = ["oil (l) 1, 0, 1, 0", "oil (g) 230, 0, 230, 0"]
+  expect balances_of(text)[1..] == loose
+
+  in_tins = text + "conversions\n oil: 1 tin = 4 l\n"
+  expect balances_of(in_tins)[1..] == ["oil (tin) 1/4, 0, 1, 3/4", loose[1]]
+  expect balances_of(in_tins + " oil: 1 l = 920 g")[1..] == ["oil (tin) 5/16, 0, 1, 11/16"]
+}
+
 test "a recipe that isn't made doesn't settle a tie, by pulling another forward in the order" {
   made = "recipe a\n makes 1\n oil: 1 cup\nrecipe b\n makes 1\n oil: 240 ml\nwant\n a: 1\n b: 1"
   expect balances_of(made)[2] == "oil (cup) 2, 0, 2, 0"

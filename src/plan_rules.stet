@@ -70,10 +70,17 @@ spec fn Balance.is_enough(self, book: Book, steps: [Step]) -> Bool {
   not @supply(book, steps).is_less_than(@thing.total_in(book.wanted + lines_in(steps)))
 }
 
-// What's bought has no recipe and is all used. Of what's made, less than a batch is left over.
+// Less than one of its packets is left over, or if it has none, nothing is.
+spec fn Balance.has_little_left(self, book: Book) -> Bool {
+  packet = @thing.packet_in(book.packets) else return @left_over.is_zero()
+  @worth(@left_over).is_less_than(@thing.worth(packet))
+}
+
+// What's bought has no recipe, and no less would do. Of what's made, less than a batch is left
+// over.
 spec fn Balance.is_thrifty(self, book: Book, steps: [Step]) -> Bool {
   is_made = not @thing.amounts_in(yields_of(steps)).is_empty()
-  (@bought.is_zero() or (@left_over.is_zero() and not book.recipes.has(@name.key)))
+  (@bought.is_zero() or (@has_little_left(book) and not book.recipes.has(@name.key)))
     and (not is_made
       or (book.recipes.get(@name.key) is some(recipe)
         and @worth(@left_over).is_less_than(@thing.worth(recipe.makes))))

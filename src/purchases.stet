@@ -53,9 +53,21 @@ fn spread(balance: Balance, needs: [Need], is_fresh: Bool) -> List<Purchase> {
   var denominator = balance.stock.denominator
   for need in needs { denominator = need.value.common_denominator(denominator) }
 
+  packet = balance.packets.map(packets => packets.size.value)  // It's in the balance's unit.
+  if packet is some(size) { denominator = size.common_denominator(denominator) }
+
   needed = needs.map(need => Lot { day: need.day, amount: need.value.numerator_over(denominator) })
   stock = balance.stock.numerator_over(denominator)
-  bought = if is_fresh { lots.day_by_day(needed, stock) } else { lots.all_at_once(needed, stock) }
+  var bought = if is_fresh {
+    lots.day_by_day(needed, stock)
+  } else {
+    lots.all_at_once(needed, stock)
+  }
+
+  if packet is some(size) {
+    bought = lots.in_packets(bought, size.numerator_over(denominator))
+  }
+
   if not Fraction(lots.total(bought), denominator).equals(balance.bought) {
     panic("the days' purchases don't add up to the shopping list")
   }

@@ -43,3 +43,16 @@ test "stock that just covers the first day puts off the shopping" {
   stock = "stock\n sugar: 3 1/3 cups\n"
   expect purchases_in(jam + converted + stock + each("", fresh)) == ["04 sugar: 2 cups"]
 }
+
+test "a fresh thing's packets are bought as they run out, and any other's all at once" {
+  expect purchases_in(jam + converted + "packets\n sugar: 250 g\n") == ["01 sugar: 1250 g"]
+  start = jam + converted + fresh + "packets\n sugar: "
+  expect purchases_in(start + "250 g") == ["01 sugar: 750 g", "04 sugar: 500 g"]
+  expect purchases_in(start + "4/7 kg") == ["01 sugar: 1 1/7 kg"]
+  expect purchases_in(start + "1 kg\nstock\n sugar: 4 cups") == ["04 sugar: 1 kg"]
+}
+
+test "a line that doesn't convert to the packet is bought loose" {
+  expect purchases_in(jam + each("", fresh) + "packets\n sugar: 3 cups")
+    == ["01 sugar: 2/3 kg", "04 Sugar: 3 cups"]
+}

@@ -42,6 +42,7 @@ pub spec fn per_batch_of(user: Int, uses: [Use]) -> Int {
 pub fn Scale.of(account: Account) -> Scale {
   var amounts = account.demands.map(demand => demand.amount) + account.stock.map(e => e.amount)
   if account.recipe is some(recipe) { amounts.push(recipe.makes) }
+  if account.packet is some(packet) { amounts.push(packet) }
 
   unit = first_unit(account)
   var denominator = Nat.from_u64(1)
@@ -55,18 +56,22 @@ pub fn Scale.of(account: Account) -> Scale {
 fn first_unit(account: Account) -> Unit {
   claim if account.is_measured_alike() { account.thing.is_measured_in(result) }
 
+  if account.packet is some(packet) { return packet.unit }
   if account.recipe is some(recipe) { return recipe.makes.unit }
   if account.stock.first() is some(entry) { return entry.amount.unit }
   account.demands[0].amount.unit
 }
 
-// The unit that the family would think of first: the yield's, the stock's or the largest use's.
-// Only the accounts that are made have `turns`, and only their uses count. The earliest wins a tie.
+// The unit that the family would think of first: the packet's, the yield's, the stock's or the
+// largest use's. Only the accounts that are made have `turns`, and only their uses count. The
+// earliest wins a tie.
 pub fn natural_unit(account: Account, turns: [Int?]) -> Unit {
   claim if account.is_measured_alike() { account.thing.is_measured_in(result) }
 
   first = first_unit(account)
-  if account.recipe is not none or not account.stock.is_empty() { return first }
+  if account.packet is not none or account.recipe is not none or not account.stock.is_empty() {
+    return first
+  }
 
   var unit = first, largest = Fraction.whole(Nat.zero()), earliest = 0
   for demand in account.demands {
@@ -190,7 +195,8 @@ pub fn Scale.pool(self, account: Account) -> Pool {
   }
 
   batch_size = account.recipe.map(recipe => WholeSize(@numerator(thing, recipe.makes)))
-  Pool { wanted, uses, stock: @stock(account), batch_size }
+  packet_size = account.packet.map(packet => WholeSize(@numerator(thing, packet)))
+  Pool { wanted, uses, stock: @stock(account), batch_size, packet_size }
 }
 
 spec fn pooled(user: Size?, wanted: Nat, uses: [Use]) -> Int {
