@@ -65,7 +65,10 @@ fn shopping_list(plan: Plan, style: Style) -> Text {
   for balance in plan.balances {
     if balance.bought.is_zero() { continue }
     var row: List<Text> = [balance.name.text, figure(balance.bought, balance, :up, style)]
-    if not balance.stock.is_zero() { row.push(needed_and_stock(balance, style)) }
+    if balance.packets is not none or not balance.stock.is_zero() {
+      row.push(reason_to_buy(balance, style))
+    }
+
     rows.push(row)
   }
 
@@ -106,9 +109,18 @@ fn task(number: Int, step: Step, span: Span) -> Text {
   }
 }
 
-fn needed_and_stock(balance: Balance, style: Style) -> Text {
-  needed = figure(balance.needed, balance, :up, style)
-  "({needed} needed, {figure(balance.stock, balance, :down, style)} in stock)"
+fn reason_to_buy(balance: Balance, style: Style) -> Text {
+  var parts = List<Text>()
+  if balance.packets is some(packets) {
+    parts.push("{packets.count} x {style.write(packets.size, :up)}")
+  }
+
+  parts.push("{figure(balance.needed, balance, :up, style)} needed")
+  if not balance.stock.is_zero() {
+    parts.push("{figure(balance.stock, balance, :down, style)} in stock")
+  }
+
+  "({parts.join(", ")})"
 }
 
 fn figure(value: Fraction, balance: Balance, rounding: Rounding, style: Style) -> Text {
