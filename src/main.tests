@@ -1105,6 +1105,52 @@ test "the calendar buys whole packets" with scenarios {
   expect_page(text, expected)
 }
 
+test "a packet whose name no recipe mentions gets a note" with scenarios {
+  text = """
+    recipe fig jam
+      makes 3 jars
+      sugar: 700 g
+      lemons: 5
+    recipe quince jam
+      makes 3 jars
+      quinces: 2 kg
+    want
+      fig jam: 3 jars
+    packets
+      suger: 1 kg
+      lemons: 4
+      quinces: 5 kg
+      anise: 50 g
+    conversions
+      walnut: 1 cup = 100 g
+    """
+  expected = """
+    WORKING ORDER
+
+    1. fig jam: 1 batch, making 3 jars
+       (3 jars for the shelf)
+       sugar   700 g
+       lemons  5
+
+    SHOPPING LIST
+
+    lemons  8      (2 x 4, 5 needed)
+    sugar   700 g
+
+    LEFTOVERS
+
+    lemons  3
+
+    NOTES
+
+    - walnut has a conversion, but no recipe mentions it. Is it spelled the same way?
+    - anise has a packet, but no recipe mentions it. Is it spelled the same way?
+    - suger has a packet, but no recipe mentions it. Is it spelled the same way?
+
+    """
+  expect_page(text, expected)
+}
+
 test "a packet of zero, a second one or one for a preparation stops the plan" with scenarios {
   text = """
     recipe fig jam
@@ -1160,9 +1206,11 @@ const dates = """
     figs: 2027-09-10 to 2027-09-30
   """
 
+const packets = "packets\n  figs: 1/3 lb\n  sugar: 1 kg\n  lemons: 4\n"
+
 // Changes one byte of a valid input, or cuts it off there.
 test "damaged input gives a plan or a problem, and never a panic" (position: u16, new_byte: u8?) {
-  var input = concat([recipes, "\n", season, "\n", each("", dates)])
+  var input = concat([recipes, "\n", season, "\n", each("", packets), each("", dates)])
   index = Int(position) % input.size
   if new_byte is some(byte) { input[index] = byte } else { input.truncate(index) }
   page = page_for([("f", input.utf8_lossy())], :kitchen) catch problem {

@@ -9,7 +9,11 @@ import ./wording { Style }
 const spelling_question = "Is it spelled the same way?"
 
 pub fn about(book: Book, plan: Plan, style: Style) -> List<Text> {
-  about_stock(plan, style) + about_purchases(plan) + about_conversions(book) + about_markets(book)
+  about_stock(plan, style)
+    + about_purchases(plan)
+    + about_conversions(book)
+    + about_markets(book)
+    + about_packets(book)
 }
 
 fn about_stock(plan: Plan, style: Style) -> List<Text> {
@@ -77,6 +81,12 @@ fn about_markets(book: Book) -> List<Text> {
   if book.calendar is none { return [] }
   unmentioned(book.markets.map((_, market) => market.name), book).map(name => {
     "{name.text} has market dates, but no recipe mentions it. {spelling_question}"
+  })
+}
+
+fn about_packets(book: Book) -> List<Text> {
+  unmentioned(book.packets.map((_, packet) => packet.name), book).map(name => {
+    "{name.text} has a packet, but no recipe mentions it. {spelling_question}"
   })
 }
 

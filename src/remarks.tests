@@ -164,3 +164,22 @@ test "market dates get a note unless a recipe mentions the name, made or not" {
     "Okra has market dates, but no recipe mentions it. Is it spelled the same way?",
   ]
 }
+
+test "the notes on packets come last, with or without a calendar" {
+  packets = " okra: 1\npackets\n Okra: 1 kg\n SALT: 1 cup\n anise: 50 g\n"
+  market = "market\n thyme: 2027-08-01 to 2027-09-15\ncalendar\n from 2027-09-01"
+  in_stock: Text = "okra is in stock, but no recipe mentions it. Is it spelled the same way?"
+  on_market: Text = "thyme has market dates, but no recipe mentions it. Is it spelled the same way?"
+  on_packets: List<Text> = [
+    "anise has a packet, but no recipe mentions it. Is it spelled the same way?",
+    "Okra has a packet, but no recipe mentions it. Is it spelled the same way?",
+  ]
+  expect remarks_on(packets) == [in_stock] + on_packets
+  expect remarks_on(packets + market) == [in_stock, on_market] + on_packets
+}
+
+test "what a packet has to spare isn't taken for stock that couldn't be counted" {
+  expect remarks_on(
+    " salt: 10 g\nrecipe b\n makes 1\n salt: 20 g\nwant\n b: 1\npackets\n salt: 1 kg"
+  ) == []
+}
