@@ -26,7 +26,14 @@ type Card { makes: Portion, salt: Portion, others: Items, wanted: Portion? }
 type Casing = lower | title | upper
 
 // The lines take turns at the `casings`, so one name is seldom written the same way throughout.
-type Season { cards: [Card; 4], stock: Items, written_backward: Bool, casings: [Casing; 7] }
+type Season {
+  cards: [Card; 4],
+  stock: Items,
+  salt_packet: Portion?,
+  oil_packet: Portion?,
+  written_backward: Bool,
+  casings: [Casing; 7],
+}
 
 fn Portion.text(self) -> Text { "{@top}/{@bottom} {@scoop.name}" }
 fn Portion.twelfths(self) -> Int { @top * 12 / @bottom * @scoop.grams }
@@ -40,12 +47,23 @@ fn Season.ingredients(self, thing: Thing) -> List<Item> {
 
 fn Season.yield_of(self, thing: Thing) -> Item { Item { thing, portion: @cards[Int(thing)].makes } }
 
+fn Season.packets(self) -> List<Item> {
+  var packets = List<Item>()
+  if @salt_packet is some(portion) { packets.push(Item { thing: :salt, portion }) }
+  if @oil_packet is some(portion) { packets.push(Item { thing: :oil, portion }) }
+  packets
+}
+
+fn Season.without_packets(self) -> Season { Season { ..self, salt_packet: none, oil_packet: none } }
+
 fn lines_of(items: [Item]) -> Text {
   items.map(item => "  {item.thing.name}: {item.portion.text()}\n").join("")
 }
 
 fn Season.text(self) -> Text {
   var sections: List<Text> = ["stock\n" + lines_of(@stock)]
+  for packet in @packets() { sections.push("packets\n" + lines_of([packet])) }
+
   for thing in made_things {
     card = @cards[Int(thing)]
     sections.push(
@@ -76,9 +94,12 @@ fn Casing.apply(self, line: Str) -> Text {
 // Twelfths of a gram by shelf. Each thing has one shelf, but oil has one for each kind of scoop.
 type Pantry { shelves: Map<Text, Int> = Map() }
 
+fn shelf_of(name: Str, scoop: Scoop) -> Text {
+  if name == "oil" { "oil by {scoop.kind}" } else { name }
+}
+
 fn Pantry.add(edit self, name: Str, scoop: Scoop, twelfths: Int) {
-  shelf: Text = if name == "oil" { "oil by {scoop.kind}" } else { name }
-  @shelves.get_or_insert(shelf, 0) += twelfths
+  @shelves.get_or_insert(shelf_of(name, scoop), 0) += twelfths
   @shelves.retain((_, held) => held != 0)
 }
 
@@ -105,6 +126,18 @@ fn Season.pantry(self) -> Pantry {
   pantry
 }
 
+fn Season.packet_for(self, shelf: Str) -> Portion? {
+  @packets()
+    .first_where(item => shelf_of(item.thing.name, item.portion.scoop) == shelf)
+    .map(item => item.portion)
+}
+
+// The least that a shop will sell to someone who lacks this much.
+fn Season.sold(self, shelf: Str, lacking: Int) -> Int {
+  packet = @packet_for(shelf) else return lacking
+  lacking.round_up(packet.twelfths())
+}
+
 type Answer {
   batches: Map<Text, Int> = Map(),
   bought: Pantry = Pantry {},
@@ -122,7 +155,9 @@ fn Season.model(self) -> Answer {
   }
 
   for shelf, held in pantry.shelves {
-    if held < 0 { answer.bought.shelves[shelf] = -held } else { answer.left.shelves[shelf] = held }
+    bought = if held < 0 { @sold(shelf, -held) } else { 0 }
+    if bought > 0 { answer.bought.shelves[shelf] = bought }
+    if held + bought > 0 { answer.left.shelves[shelf] = held + bought }
   }
 
   answer
@@ -192,6 +227,40 @@ test "a cook who follows the page never runs short, and ends with its leftovers"
   for row in rows_under("LEFTOVERS", printed) { pantry.add_row(row, -1) }
 
   expect pantry == Pantry {}
+}
+
+test "a line is its count of packets, in their unit, just if a packet counts for it" (
+  season: Season,
+) {
+  for row in rows_under("SHOPPING LIST", season.printed()) {
+    var listed = Pantry {}, in_packets = Pantry {}
+    listed.add_row(row, 1)
+    (figure, remark) = row.cut('(')
+    packet = season.packet_for(listed.shelves.keys()[0]) else {
+      expect not row.contains(" x ")
+      continue
+    }
+
+    (count, some(rest)) = (remark else "").cut_text(" x ") else panic("no count: {row}")
+    name = figure.cut(' ').0
+    in_packets.add_row("{name} {rest.cut(',').0}", number(count))
+    expect in_packets.shelves.values() == [number(count) * packet.twelfths()]
+    expect listed == in_packets
+    expect figure.trim().trim_suffix("s").ends_with(" {packet.scoop.name}")
+  }
+}
+
+test "packets change neither the working order nor a step's day" (season: Season, dates: Dates) {
+  expect work_in(season, dates) == work_in(season.without_packets(), dates)
+}
+
+fn work_in(season: Season, dates: Dates) -> List<Text> {
+  steps = rows_under("WORKING ORDER", season.printed())
+  printed = page_of(dates.added_to(season), :exact) catch problem {
+    return steps + [problem.text()]
+  }
+
+  steps + rows_under("CALENDAR", printed).filter(row => not row.starts_with("   buy "))
 }
 
 type FewDays = Int where 0 <= it <= 9
@@ -326,7 +395,7 @@ fn Diary.workdays(self) -> List<Workday> {
     for shelf, edit held in pantry.shelves {
       if held >= 0 { continue }
       is_fresh = @dates.stall(thing_named(shelf.cut(' ').0)) is not none
-      amount = if is_fresh { -held } else { @answer.bought.shelves[shelf] }
+      amount = if is_fresh { @season.sold(shelf, -held) } else { @answer.bought.shelves[shelf] }
       workday.bought.shelves[shelf] = amount
       held += amount
     }
@@ -368,6 +437,8 @@ fn variations(season: Season, dates: Dates, seed: u64) -> List<(Season, Dates)> 
       card.others = things.map(thing => Item { thing, portion: card.salt })
       if rng.below(2) == 0 { card.wanted = card.makes }
     }
+
+    if rng.below(3) == 0 { tangled = tangled.without_packets() }
 
     var on = dates.on, takes = dates.takes
     for edit is_worked in on { is_worked = rng.below(2) == 0 }
@@ -434,6 +505,7 @@ fn follow_calendar(season: Season, dates: Dates) {
         expect stall.first() <= day <= stall.last()
       }
 
+      if season.packet_for(shelf) is some(packet) { expect amount % packet.twelfths() == 0 }
       pantry.shelves.get_or_insert(shelf, 0) += amount
       to_buy.shelves[shelf] -= amount
     }
