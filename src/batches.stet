@@ -53,6 +53,11 @@ pub spec fn is_thrifty(pool: Pool, outcome: Outcome) -> Bool {
   }
 }
 
+pub spec fn is_in_whole_packets(pool: Pool, outcome: Outcome) -> Bool {
+  size = pool.packet_size else return true
+  outcome.bought.value() == outcome.packets.value() * size.value()
+}
+
 // Each pool has to come after those that use it, so that all of its demand is known by its turn.
 pub fn settle_all(pools: [Pool]) -> List<Outcome> {
   require every at, pool in pools {
@@ -68,6 +73,8 @@ pub fn settle_all(pools: [Pool]) -> List<Outcome> {
   claim every at, pool in pools {
     is_balanced(pool, result[at]) and is_thrifty(pool, result[at])
   }
+
+  claim every at, pool in pools { is_in_whole_packets(pool, result[at]) }
 
   // The family never runs short.
   claim every at, pool in pools { supply(pool, result[at]) >= demand(pool, result) }
@@ -91,6 +98,7 @@ fn add_up(pool: Pool, earlier: [Outcome]) -> Nat {
 
 fn settle(pool: Pool, needed: Nat) -> Outcome {
   claim result.needed == needed and is_balanced(pool, result) and is_thrifty(pool, result)
+  claim is_in_whole_packets(pool, result)
 
   zero = Nat.zero()
   nothing = Outcome { needed, batches: zero, packets: zero, bought: zero, left_over: zero }

@@ -40,6 +40,7 @@ type Ledger {
       every recipe in @recipes { recipe.name.key != account.thing.name.key }
     }
   }
+  claim every account in @accounts { account.packet == account.thing.packet_in(@packets) }
   // Each account holds just the lines about its thing.
   claim every account in @accounts {
     account.stock == @stocked.filter(entry => account.thing.covers(entry))
@@ -64,6 +65,10 @@ pub fn accounts_of(book: Book) -> List<Account> {
     every account in result {
       is_faithful(account.thing.converter, book.conversions, account.thing.name.key)
     }
+  }
+
+  claim if succeeds {
+    every account in result { account.packet == account.thing.packet_in(book.packets) }
   }
 
   claim if succeeds { are_in_order(result) }
@@ -91,6 +96,7 @@ pub fn accounts_of(book: Book) -> List<Account> {
   recipes = order.working_order(book).reversed()
   for at, recipe in recipes {
     invariant ledger.recipes == recipes[..at] and ledger.accounts.size == at
+    invariant identical(ledger.packets, book.packets)
 
     ledger.add_recipe(recipe)
   }
@@ -188,6 +194,7 @@ fn Ledger.add_recipe(edit self, recipe: Recipe) {
   proved require every other in @recipes { other.name.key != recipe.name.key }
   claim @recipes == old @recipes + [recipe] and @accounts.size == @recipes.size
   claim identical(@converters, old @converters)
+    and identical(@packets, old @packets)
     and @asked == old @asked
     and @stocked == old @stocked
 

@@ -12,7 +12,7 @@ import ./fraction { Fraction }
 import ./ledger
 import ./order
 import ./ratio { Ratio }
-import ./scale { Scale, holds_amounts, natural_unit, per_batch_of }
+import ./scale { Scale, holds_amounts, holds_packet, natural_unit, per_batch_of }
 import ./units { Unit }
 
 // Where some of a thing goes: into the recipe named `user`, or if that's none, onto the shelf.
@@ -59,6 +59,10 @@ pub fn Plan.of(book: Book) -> Plan {
     }
   }
 
+  claim if succeeds {
+    every balance in result.balances { balance.is_in_whole_packets(book) }
+  }
+
   // Every line is counted in exactly one balance, by that ingredient's own conversions.
   claim if succeeds {
     have_balances(
@@ -90,6 +94,10 @@ pub fn Plan.of(book: Book) -> Plan {
   }
 
   prove every at, account in accounts {
+    holds_packet(pools[at], account, scales[at].part(account.thing))
+  }
+
+  prove every at, account in accounts {
     account.recipe is not none or outcomes[at].batches.value() == 0
   }
 
@@ -111,6 +119,17 @@ pub fn Plan.of(book: Book) -> Plan {
       balance,
       book,
       steps,
+      accounts[at],
+      pools[at],
+      outcomes[at],
+      scales[at].part(accounts[at].thing),
+    )
+  }
+
+  prove every at, balance in balances { balance.is_in_whole_packets(book) } by {
+    packets_are_whole(
+      balance,
+      book,
       accounts[at],
       pools[at],
       outcomes[at],

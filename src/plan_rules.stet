@@ -86,6 +86,16 @@ spec fn Balance.is_thrifty(self, book: Book, steps: [Step]) -> Bool {
         and @worth(@left_over).is_less_than(@thing.worth(recipe.makes))))
 }
 
+// If a packet counts for the thing, the totals are in its unit, and what's bought is exactly the
+// count of it that's listed. Otherwise no packet is listed.
+spec fn Balance.is_in_whole_packets(self, book: Book) -> Bool {
+  packet = @thing.packet_in(book.packets) else return @packets is none
+  @unit == packet.unit
+    and @packets is some(packets)
+    and packets.size == packet
+    and @worth(@bought).equals(@thing.worth(packet).times(ratio.whole(packets.count.value())))
+}
+
 // The balance has its thing's name and one of its units, and converts as the book says.
 spec fn Balance.describes_its_thing(self, book: Book) -> Bool {
   @name == @thing.name

@@ -35,6 +35,12 @@ pub spec fn holds_amounts(pool: Pool, account: Account, part: Ratio) -> Bool {
     }
 }
 
+// The pool's packet size is exactly the account's packet.
+pub spec fn holds_packet(pool: Pool, account: Account, part: Ratio) -> Bool {
+  packet = account.packet else return pool.packet_size is none
+  pool.packet_size is some(size) and account.thing.worth(packet).is_multiple(size.value(), part)
+}
+
 pub spec fn per_batch_of(user: Int, uses: [Use]) -> Int {
   uses.sum(use => if use.user == user { use.per_batch.value() } else { 0 })
 }
@@ -67,6 +73,7 @@ fn first_unit(account: Account) -> Unit {
 // earliest wins a tie.
 pub fn natural_unit(account: Account, turns: [Int?]) -> Unit {
   claim if account.is_measured_alike() { account.thing.is_measured_in(result) }
+  claim if account.packet is some(packet) { result == packet.unit }
 
   first = first_unit(account)
   if account.packet is not none or account.recipe is not none or not account.stock.is_empty() {
@@ -156,6 +163,7 @@ fn Scale.stock(self, account: Account) -> Nat {
 pub fn Scale.pool(self, account: Account) -> Pool {
   spec part = @part(account.thing)
   claim holds_amounts(result, account, part)
+  claim holds_packet(result, account, part)
   claim if account.demands.is_empty() { result.wanted.value() == 0 and result.uses.is_empty() }
   claim every use in result.uses {
     any demand in account.demands { demand.user == use.user }

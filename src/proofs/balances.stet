@@ -183,6 +183,11 @@ spec fn Balance.reports(self, account: Account, pool: Pool, outcome: Outcome, pa
     and @worth(@left_over).is_multiple(outcome.left_over.value(), part)
     and @bought.is_zero() == (outcome.bought.value() == 0)
     and @left_over.is_zero() == (outcome.left_over.value() == 0)
+    and if account.packet is some(packet) {
+      @unit == packet.unit and @packets == Packets { size: packet, count: outcome.packets }
+    } else {
+      @packets is none
+    }
 }
 
 // The book's and the steps' lines about one thing come to the numbers in its pool and its outcome.
@@ -227,6 +232,7 @@ proof fn pool_stands_for_lines(
   require accounts[at].holds_its_lines(book, accounts), holds_amounts(pool, accounts[at], part)
   require outcomes[at].needed.value() == batches.demand(pool, outcomes)
   require batches.is_balanced(pool, outcomes[at]), batches.is_thrifty(pool, outcomes[at])
+  require batches.is_in_whole_packets(pool, outcomes[at])
   require not accounts[at].demands.is_empty() or batches.demand(pool, outcomes) == 0
   claim lines_match_pool(accounts[at].thing, book, steps, pool, outcomes[at], part)
 
@@ -294,6 +300,7 @@ proof fn balance_is_right(
   require balance.reports(account, pool, outcome, part),
     lines_match_pool(account.thing, book, steps, pool, outcome, part)
   require batches.is_balanced(pool, outcome), batches.is_thrifty(pool, outcome)
+  require account.packet == account.thing.packet_in(book.packets), holds_packet(pool, account, part)
   claim balance.adds_up(book, steps)
     and balance.is_enough(book, steps)
     and balance.is_thrifty(book, steps)
@@ -321,6 +328,16 @@ proof fn balance_is_right(
     part,
   )
   ratio.multiples_compare(supply, called_for, needed + left_over, needed, part)
+  if account.packet is some(packet) and pool.packet_size is some(size) {
+    ratio.multiples_compare(
+      balance.worth(balance.left_over),
+      thing.worth(packet),
+      left_over,
+      size.value(),
+      part,
+    )
+  }
+
   if not thing.amounts_in(yields_of(steps)).is_empty()
       and pool.batch_size is some(size)
       and book.recipes.get(thing.name.key) is some(recipe) {
@@ -331,5 +348,26 @@ proof fn balance_is_right(
       size.value(),
       part,
     )
+  }
+}
+
+proof fn packets_are_whole(
+  balance: Balance,
+  book: Book,
+  account: Account,
+  pool: Pool,
+  outcome: Outcome,
+  part: Ratio,
+) {
+  require balance.reports(account, pool, outcome, part), batches.is_in_whole_packets(pool, outcome)
+  require account.packet == account.thing.packet_in(book.packets), holds_packet(pool, account, part)
+  claim balance.is_in_whole_packets(book)
+
+  if account.packet is some(packet) and pool.packet_size is some(size) {
+    count = outcome.packets.value()
+    one = account.thing.worth(packet)
+    all = one.times(ratio.whole(count))
+    ratio.multiples_scale(all, one, count, size.value(), part)
+    ratio.same_multiples_are_equal(all, balance.worth(balance.bought), outcome.bought.value(), part)
   }
 }

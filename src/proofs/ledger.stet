@@ -13,7 +13,9 @@ spec fn heading(converters: Converters, entry: Entry) -> (NameKey, Measure) {
 
 // Nothing that's settled before the first demand has changed since.
 spec fn Ledger.keeps_setup(self, earlier: Ledger) -> Bool {
-  identical(@converters, earlier.converters) and @recipes == earlier.recipes
+  identical(@converters, earlier.converters)
+    and identical(@packets, earlier.packets)
+    and @recipes == earlier.recipes
 }
 
 proof fn filed_lines_have_accounts(ledger: Ledger, entries: [Entry]) {
