@@ -13,6 +13,13 @@ pub spec fn total_by(day: Int, lots: [Lot]) -> Int {
 
 pub spec fn total_of(lots: [Lot]) -> Int { lots.sum(lot => lot.amount.value()) }
 
+// Each lot is on a later day than those before it.
+pub spec fn are_in_order(lots: [Lot]) -> Bool {
+  every later in 0..lots.size {
+    every earlier in 0..later { lots[earlier].day < lots[later].day }
+  }
+}
+
 // No day lacks anything, and in all, just what the stock doesn't cover is bought.
 pub spec fn are_enough(bought: [Lot], needs: [Lot], stock: Nat) -> Bool {
   total_of(bought) == max(total_of(needs) - stock.value(), 0) and every day: Int {
@@ -83,8 +90,35 @@ pub fn all_at_once(needs: [Lot], stock: Nat) -> List<Lot> {
 // Turns the lots that are lacking, in order of their days, into whole packets. What one day's
 // packets have to spare goes to the next, so no more are bought than if it were all on one day.
 pub fn in_packets(lacking: [Lot], size: WholeSize) -> List<Lot> {
+  proved require are_in_order(lacking)
+  claim are_in_order(result)
+  claim every lot in result {
+    lot.amount.value() > 0 and lot.amount.value() % size.value() == 0
+  }
+
+  // No day lacks anything, and no packet is bought before the day that needs it.
+  claim every day: Int {
+    0 <= total_by(day, result) - total_by(day, lacking) < size.value()
+  }
+
+  claim 0 <= total_of(result) - total_of(lacking) < size.value()
+
   var bought = List<Lot>(), spare = Nat.zero()
-  for lot in lacking {
+  for at, lot in lacking {
+    invariant total_of(bought) == total_of(lacking[..at]) + spare.value()
+      and spare.value() < size.value()
+    invariant every day: Int {
+      0 <= total_by(day, bought) - total_by(day, lacking[..at]) < size.value()
+    }
+
+    invariant are_in_order(bought)
+    invariant every earlier in bought {
+      earlier.amount.value() > 0
+        and earlier.amount.value() % size.value() == 0
+        and at > 0
+        and earlier.day <= lacking[at - 1].day
+    }
+
     if spare.checked_sub(lot.amount) is some(rest) {
       spare = rest
       continue
