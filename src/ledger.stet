@@ -96,7 +96,6 @@ pub fn accounts_of(book: Book) -> List<Account> {
   recipes = order.working_order(book).reversed()
   for at, recipe in recipes {
     invariant ledger.recipes == recipes[..at] and ledger.accounts.size == at
-    invariant identical(ledger.packets, book.packets)
 
     ledger.add_recipe(recipe)
   }

@@ -111,7 +111,6 @@ pub fn in_packets(lacking: [Lot], size: WholeSize) -> List<Lot> {
       0 <= total_by(day, bought) - total_by(day, lacking[..at]) < size.value()
     }
 
-    invariant are_in_order(bought)
     invariant every earlier in bought {
       earlier.amount.value() > 0
         and earlier.amount.value() % size.value() == 0

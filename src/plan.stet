@@ -89,6 +89,8 @@ pub fn Plan.of(book: Book) -> Plan {
 
   // From here to the sort is all proof.
   proof steps_are_right(steps, book, accounts, outcomes, 0)
+
+  // Each pool's numbers are its account's amounts and its packet, counted in one small part.
   prove every at, account in accounts {
     holds_amounts(pools[at], account, scales[at].part(account.thing))
   }
