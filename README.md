@@ -3,7 +3,8 @@
 Plans a fall's preserving. It reads recipes that contain other recipes, the jars wanted and the
 stock on hand. It prints the scaled recipes in working order, a shopping list and the leftovers.
 All the demand for a shared preparation is added up before it's rounded to whole batches.
-Given a calendar, it also says what to buy and start on each day.
+Told how things are sold, it buys whole packets. Given a calendar, it also says what to buy and
+start on each day.
 
     stet build
     tmp/main example/recipes.txt example/this-fall.txt
@@ -98,9 +99,43 @@ pepper paste  100 g
 - **Printed amounts** say "about" if they were rounded: up on the shopping list, down for leftovers,
   and to the nearest in recipes. `--exact` prints fractions, and rounds nothing.
 
+## Buying whole packets
+
+Add this section to the file above:
+
+```text
+packets
+  baby eggplants: 5 kg
+  walnuts: 200 g
+```
+
+The page then ends:
+
+```text
+SHOPPING LIST
+
+baby eggplants  10 kg  (2 x 5 kg, 8 kg needed)
+red peppers     6 kg
+walnuts         400 g  (2 x 200 g, 750 g needed, 500 g in stock)
+
+LEFTOVERS
+
+baby eggplants  2 kg
+makdous         1 jar
+pepper paste    100 g
+walnuts         150 g
+```
+
+- **A name with a packet** is bought in the fewest whole packets that cover what's lacking, or not
+  at all if the stock is enough. Its totals are in the packet's unit, whatever its stock is in.
+- **A packet counts for** whatever converts to its unit. A line that doesn't convert is bought as if
+  there were no packet.
+- **Mistakes** are a packet of zero, a name's second packet, and a packet for something with a
+  recipe. A packet whose name no recipe mentions gets a note.
+
 ## Putting it on a calendar
 
-Add `takes 7 days` to the recipe for pepper paste above, and these two sections:
+In the first file, add `takes 7 days` to the recipe for pepper paste, and these two sections:
 
 ```text
 calendar
@@ -139,6 +174,8 @@ Sat 2027-09-25
   bought day by day, just what that day's steps lack. Anything else is bought all at once, on the
   first day that lacks some. Each line of the shopping list is treated separately, in its own unit,
   and each purchase is rounded up unless `--exact` is given.
+- **Packets** are whole on each day too. What one day's packets have to spare goes to later days, so
+  a name with market dates is only bought again when that runs out.
 - **Mistakes** include a step whose earliest day is after one of its markets ends, a step that would
   be ready after 9999-12-31, and market dates for something with a recipe. There's one `from`, one
   `on` at most, and no second `takes` for a recipe or market line for a name. A market name that no
@@ -148,9 +185,9 @@ Sat 2027-09-25
 
 ## What's proved, and what's tested
 
-The proofs start from the recipes, conversions, wanted jars and stock as they were read, and end at
-the plan, in exact amounts, that's handed over for printing. These hold for every such plan
-(src/plan_rules.stet has their exact terms):
+The proofs start from the recipes, conversions, wanted jars, stock and packets as they were read,
+and end at the plan, in exact amounts, that's handed over for printing. These hold for every such
+plan (src/plan_rules.stet has their exact terms):
 
 - Each step is one of the family's recipes, made in one or more whole batches. Its yield and each of
   its lines are exactly the batches times the recipe's amount.
@@ -158,7 +195,10 @@ the plan, in exact amounts, that's handed over for printing. These hold for ever
 - Every line of stock, of jars wanted and of a step is counted once, and for its own thing. A
   thing's need is what's wanted plus what the steps call for.
 - Stock, batches and purchases cover that need, and the difference is exactly the leftover.
-- No batch could be left out, nothing with a recipe is bought, and no more is bought than is lacking.
+- No batch could be left out, whatever the packets, and nothing with a recipe is bought.
+- What a packet counts for is bought in whole packets, none of which could be left out. Its totals
+  are in the packet's unit, and its count times its packet is exactly what's bought.
+- Of anything else, no more is bought than is lacking.
 - An ingredient crosses between two measures, such as weight and volume, just when a chain of its
   own conversions links them. Each of those conversions holds exactly as it was given, and units of
   one measure keep their sizes.
@@ -172,8 +212,10 @@ These hold for every calendar that's handed over for printing (src/schedule_rule
 
 Given one thing's stock and its needs by day, its purchases are proved to leave no day short, to
 come to just what the stock doesn't cover, and to fall on the days that the rules above give
-(src/lots.stet). Gathering those needs from the steps is only tested. That each line's purchases add
-up to exactly the shopping list is checked on every run.
+(src/lots.stet). Given a packet too, rounding those purchases is proved to give whole packets that
+leave no day short, none of them bought before the day that needs it. Gathering the needs from the
+steps, and handing over the right packet, are only tested. That each line's purchases add up to
+exactly the shopping list is checked on every run.
 
 Also proved: multiplying and dividing fractions is exact, and rounding one goes the way that's asked,
 by less than one step. The proofs rely on the claims of Stet's libraries for big numbers and graphs.
@@ -189,15 +231,17 @@ Only tested:
 - **What's refused.** Good files get a plan, and a mistake is reported at its line.
 - **Which of its possible days a step gets,** the earliest or the latest, and which names are bought
   day by day.
-- **Printing.** That covers which unit a total is in, which way each figure is rounded, the line in
-  parentheses under a step's heading, the calendar's lines and the notes.
+- **That packets leave the working order and the steps' days as they were,** and that a page without
+  any shows no sign of them.
+- **Printing.** That covers which unit a total without a packet is in, which way each figure is
+  rounded, what's in parentheses, the calendar's lines and the notes.
 
-Generated seasons, with names in mixed case, are compared with a separate model, and are "cooked"
-from the page that `--exact` prints to see that nothing runs short. The notes on near matches are
-compared with a plain reading of their rule. Books are planned with and without the recipes that
-aren't made, to see that those change nothing that's bought or left over. A script runs 100,000
-recipes, each with its own purchase.
+Generated seasons, with names in mixed case and often with packets, are compared with a separate
+model, and are "cooked" from the page that `--exact` prints to see that nothing runs short. The
+notes on near matches are compared with a plain reading of their rule. Books are planned with and
+without the recipes that aren't made, to see that those change nothing that's bought or left over. A
+script runs 100,000 recipes, each with its own purchase.
 
 Generated calendars are compared with a model that tries every day, and are cooked from day by day.
 Their pages are also compared with those for no dates, to see that nothing else changes. Another
-script puts 100,000 recipes on a calendar.
+script puts 100,000 recipes on a calendar, and a third gives them packets.
