@@ -62,8 +62,6 @@ fn lines_of(items: [Item]) -> Text {
 
 fn Season.text(self) -> Text {
   var sections: List<Text> = ["stock\n" + lines_of(@stock)]
-  for packet in @packets() { sections.push("packets\n" + lines_of([packet])) }
-
   for thing in made_things {
     card = @cards[Int(thing)]
     sections.push(
@@ -78,6 +76,10 @@ fn Season.text(self) -> Text {
   }
 
   if @written_backward { sections.reverse() }
+
+  // These come last, so that the other lines have the same casings with or without them.
+  for packet in @packets() { sections.push("packets\n" + lines_of([packet])) }
+
   lines = sections.join("").lines()
   List.filled_by(lines.size, at => @casings[at % @casings.size].apply(lines[at])).join("\n")
 }
