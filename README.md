@@ -196,8 +196,8 @@ plan (src/plan_rules.stet has their exact terms):
   thing's need is what's wanted plus what the steps call for.
 - Stock, batches and purchases cover that need, and the difference is exactly the leftover.
 - No batch could be left out, whatever the packets, and nothing with a recipe is bought.
-- What a packet counts for is bought in whole packets, none of which could be left out. Its totals
-  are in the packet's unit, and its count times its packet is exactly what's bought.
+- Whatever converts to its packet's unit is totaled in that unit, and bought in the fewest whole
+  packets that are enough. The count times the packet is exactly what's bought.
 - Of anything else, no more is bought than is lacking.
 - An ingredient crosses between two measures, such as weight and volume, just when a chain of its
   own conversions links them. Each of those conversions holds exactly as it was given, and units of
@@ -210,27 +210,35 @@ These hold for every calendar that's handed over for printing (src/schedule_rule
 - No step starts before a step that it calls for is ready.
 - No step starts outside the market dates of a name on the shopping list that it calls for.
 
-Given one thing's stock and its needs by day, its purchases are proved to leave no day short, to
-come to just what the stock doesn't cover, and to fall on the days that the rules above give
-(src/lots.stet). Given a packet too, rounding those purchases is proved to give whole packets that
-leave no day short, none of them bought before the day that needs it. Gathering the needs from the
-steps, and handing over the right packet, are only tested. That each line's purchases add up to
-exactly the shopping list is checked on every run.
+The calendar's purchases are only partly proved. These hold for one thing, given its stock, its
+needs by day and any packet (src/lots.stet):
 
-Also proved: multiplying and dividing fractions is exact, and rounding one goes the way that's asked,
-by less than one step. The proofs rely on the claims of Stet's libraries for big numbers and graphs.
+- No day is left short.
+- Without a packet, just what the stock doesn't cover is bought. With one, each purchase is whole
+  packets, and in all they're the fewest that are enough.
+- If it's bought day by day, nothing is bought before it's needed, except the rest of a packet.
+- If it's bought all at once, that's on the first day that lacks some, even the packets for later
+  days.
 
-They don't say that a plan or a calendar is always reached. A few things are checked on every run,
-and would stop the program with no plan, such as that a common divisor goes in evenly and that a
-thing's amounts convert to each other.
+Finding each thing's needs and its packet, and passing its purchases on to be rounded up to that
+packet, are only tested. Every run checks that a thing's purchases, before they're rounded for
+printing, add up to exactly its amount on the list.
+
+Also proved: multiplying and dividing fractions is exact, and rounding one up, down or to the
+nearest gives the right neighbor. The proofs rely on the claims of Stet's libraries for big numbers
+and graphs.
+
+It isn't proved that good files always get a plan or a calendar. The program also checks some of its
+own arithmetic on every run, such as that a thing's amounts convert to each other, and would stop
+with no plan if a check failed.
 
 Only tested:
 
 - **Reading the files.** That covers their lines, numbers and dates, which recipe a line belongs to,
   which names match, and each unit's spellings, measure and size.
 - **What's refused.** Good files get a plan, and a mistake is reported at its line.
-- **Which of its possible days a step gets,** the earliest or the latest, and which names are bought
-  day by day.
+- **Which of its possible days a step gets,** the earliest or the latest, and whether a name is
+  bought day by day or all at once.
 - **That packets leave the working order and the steps' days as they were,** and that a page without
   any shows no sign of them.
 - **Printing.** That covers which unit a total without a packet is in, which way each figure is
