@@ -38,3 +38,68 @@ come first. Unless it says otherwise, the book needs 2.1 kg of sugar.
    1 kg of sugar in a stock file and in its copy is 2 kg, so the list says 100 g and not 1.1 kg.
 7. **A file that's cut short in an amount is still read.** `sugar: 700 g` cut to `sugar: 70` is a
    count, so three batches buy `sugar  210`.
+
+## 2027-01-07, a second look (a54b487)
+
+**Two bugs were found,** both in how a unit is read.
+
+### Bugs
+1. **An amount that's partly in words is scaled wrongly, and the family runs short.**
+
+       recipe fig jam
+         makes 3 jars
+         sugar: 1 and a half kg
+       want
+         fig jam: 12 jars
+
+   - **Right:** 6 kg of sugar for the 4 batches, as `1 1/2 kg` gives, or else a mistake at line 3,
+     as `1 and 1/2 kg` gives. By NOTES.md, we never run short (rule 1), and a line that can't be
+     understood stops the plan (rule 7). README.md lets any other word be a unit, but no cook would
+     read the answer below as four of a unit called "and a half kg".
+   - **Seen:** exit 0 and no note. The step, the shopping list and any calendar all say
+     `4 and a half kg`, with or without `--exact`. That looks like a right answer, and is 1.5 kg short.
+   - **Likewise,** for 4 batches: `1 kg and a half` gives `4 kg and a half`, `١ كيلو ونص` gives
+     `4 كيلو ونص`, and `1 kilo et demi` gives `4 kilo et demi`, each where 6 kg is needed.
+     `2 and a quarter cups` gives `8 and a quarter cups` for 9 cups, and `1 cup plus a tablespoon`
+     gives `4 cup plus a tablespoon`. Units such as `large jars` and `heaped tsp` are meant to work.
+2. **`kilogramme` and `kilogrammes` aren't read as kg** (minor).
+
+       recipe fig jam
+         makes 3 jars
+         sugar: 700 g
+       want
+         fig jam: 9 jars
+       packets
+         sugar: 1 kilogramme
+
+   - **Right:** `sugar  3 kg  (3 x 1 kg, 2.1 kg needed)` and 900 g left over, as `1 kilogram` and
+     `1000 grammes` both give. README.md says that the units can be spelled out.
+   - **Seen:** `sugar  2.1 kg`, nothing left over, and no note. With `sugar: 1 kilogramme` in the
+     recipe and 5 kg in stock, it buys `3 kilogramme`, and a note asks how many kg that is.
+
+### Tried, with nothing found
+- 4,000 random books, written flat and then nested, shuffled and split over two files, with mixed
+  indents and comments. The amounts, days and notes were the same.
+- 3,000 books of near matches in six scripts, against a separate model. `й` counts as a letter of
+  its own, which is fair. In 2,000 more, adding the conversion that a note advises always worked.
+- 30,000 books with damaged lines or characters. Each got a plan or a mistake with its line, and
+  none panicked. In 2,000 graphs of recipes, just the loops were refused, each with a true chain.
+- Control characters, Latin-1 text, pipes, hard links, odd file names and a closed output.
+- 20,000 market days for one packet, 600 recipes that each call for all the earlier ones, 3,000
+  conversions or denominators for one name, a 10 MB method and 5,000 files. None took over 2 s.
+
+### For the owner to decide
+These follow the written rules, but could hurt. The seven above are still open.
+
+1. **Commenting out a nested preparation's first line gives its recipe to the ingredient above.**
+   With `baby eggplants: 4 kg`, then `# walnut filling: 600 g`, and `makes 400 g` and
+   `walnuts: 250 g` still indented under that, the plan makes eggplants out of 2.5 kg of walnuts.
+   No eggplants are on the list, and there's no note. This is a close relative of the first above.
+2. **A packet in the singular misses recipes in the plural,** outside the 13 known words.
+   `tomatoes: 1 can` does nothing for `1 1/2 cans`, so three batches buy `4 1/2 cans`, with no note.
+   A note for a packet that converts to nothing (the third above) would catch it.
+3. **A point between thousands is read as a decimal point.** `sugar: 1.500 g` buys 1.5 g, though
+   `1,500 g` is refused because it could mean two things.
+4. **A step waits for a preparation even when the stock covers that step.** Makdous needs 100 g of
+   paste, and 500 g is in stock. Wanting 1 kg of paste for the shelf, which takes 14 days, holds the
+   makdous back too. If the eggplants' market ends meanwhile, a workable season is refused.
