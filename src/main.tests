@@ -1172,6 +1172,51 @@ test "a packet of zero, a second one or one for a preparation stops the plan" wi
   )
 }
 
+test "an amount that's partly in words is refused, with how to write it" with scenarios {
+  amount = each("1 and a half kg", "1 kg and a half", "١ كيلو ونص", "1 kilo et demi")
+  message = "`{amount}` is partly in words. Write one number in figures and then its unit, as in "
+    + "`1 1/2 kg` or `1.5 kg`"
+  jam = "recipe fig jam\n  makes 3 jars\n"
+  want = "want\n  fig jam: 12 jars\n"
+  expect_mistake("{jam}  sugar: {amount}\n{want}", "book.txt:3: {message}")
+  expect_mistake("{jam}  sugar: 700 g\n{want}stock\n  sugar: {amount}\n", "book.txt:7: {message}")
+}
+
+test "other units may have several words, and names and methods any words" with scenarios {
+  text = """
+    recipe sweet and sour turnips
+      makes 2 half pint jars
+      salt and pepper: 1 heaped tsp
+      sugar: ١ وقية
+      dill: 2 strands
+      > Slice and salt, for a day or two.
+    want
+      sweet and sour turnips: 8 half pint jars
+    """
+  expected = """
+    WORKING ORDER
+
+    1. sweet and sour turnips: 4 batches, making 8 half pint jars
+       (8 half pint jars for the shelf)
+       salt and pepper  4 heaped tsp
+       sugar            4 وقية
+       dill             8 strands
+       > Slice and salt, for a day or two.
+
+    SHOPPING LIST
+
+    dill             8 strands
+    salt and pepper  4 heaped tsp
+    sugar            4 وقية
+
+    LEFTOVERS
+
+    Nothing will be left over.
+
+    """
+  expect_page(text, expected)
+}
+
 test "a file can't send commands to the terminal" with scenarios {
   with_tool(() => {
     write_file("in", "recipe a\u{1b}\n makes 1\n b\u{1b}: 1\n > \u{1b}[2J\nwant\n a\u{1b}: 1")
