@@ -25,6 +25,8 @@
 13. Dates never change how much is made, bought or left over.
 14. What a packet counts for is only ever bought in whole packets, on the list and on each day.
 15. Packets never change what's made, and a book without any has no sign of them on its page.
+16. An amount whose unit has one of README.md's joining words, such as `and`, is refused wherever
+    it's written.
 
 ## Other rules
 - Jars in stock count toward those wanted, so wanting 12 jars with 2 in stock calls for 10 more.

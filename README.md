@@ -90,8 +90,14 @@ pepper paste  100 g
   as in `bulgur#2`, and a comment with a space after it, as in `# 2 jars`.
 - **Numbers** look like `3`, `1.5`, `1/3`, `1 1/2`, `1½` or `١٢`.
 - **Units** of weight are g, kg, oz and lb. Those of volume are ml, l, tsp (5 ml), tbsp (15 ml) and
-  cup (240 ml). They can be spelled out. Any other word, such as `jars`, `heads` or `ratl`, is a unit
-  of its own, and a bare number is a count.
+  cup (240 ml). They can be spelled out. Other words, such as `jars`, `ratl` or `heaped tsp`, are a
+  unit of their own, and a bare number is a count.
+- **An amount that's partly in words** is a mistake, since only its figures would be scaled. Write
+  `1 1/2 kg`, and not `1 and a half kg`. It's found by one of these as a whole word of the unit, in
+  any case, stretched or not, and with or without Arabic vowel marks: `and`, `plus`, `minus`, `or`,
+  `et`, `و`, `ونص`, `ونصف`, `وربع`, `وثلث`. Names and methods may have them. Any other wording is
+  still taken for a unit, so twice `1 kg less a spoon` is `2 kg less a spoon`, and `1 كيلو إلا ربع`
+  and `1 كيلو وثلثين` go wrong likewise.
 - **Conversions** are for one ingredient, work both ways, and chain. Without one, weight, volume,
   counts and other units stay apart: something bought gets a line for each, stock that would have
   helped gets a note, and a preparation that doesn't convert to its yield is a mistake. A name

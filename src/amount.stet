@@ -12,7 +12,21 @@ pub fn Amount.parse(text: Str) -> Amount? {
   (number, rest) = unicode.split_prefix_where(text, c => not unicode.is_letter(c))
   words = unicode.words(rest)
   if not words.all(word => word.char_list().all(is_part_of_unit)) { return none }
+  if is_partly_in_words(rest) { return none }
   Amount { value: try parse_number(in_ascii(number)), unit: Unit.named(words) }
+}
+
+const joining_words = "and plus minus or et و ونص ونصف وربع وثلث"
+
+// Only the figures are scaled, so twice "1 and a half kg" would be 2 of a unit "and a half kg".
+pub fn is_partly_in_words(text: Str) -> Bool {
+  (_, unit) = unicode.split_prefix_where(text, c => not unicode.is_letter(c))
+  unicode.words(unit).any(word => joining_words.words().has(plainly_spelled(word)))
+}
+
+// An Arabic word is the same word when it's stretched, or has its vowel marks.
+fn plainly_spelled(word: Str) -> Text {
+  unicode.split_where(word, c => c is '\u{640}' | '\u{64b}'..='\u{652}').join("").lower_ascii()
 }
 
 // Digits and punctuation are left out, so that "2 x 500 g" isn't read as two of some new unit.

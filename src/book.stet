@@ -1,7 +1,7 @@
 // What the family's files say: recipes, conversions, the jars wanted, the stock, packets and dates.
 import big { Nat }
 import unicode
-import ./amount { Amount, in_ascii }
+import ./amount { Amount, in_ascii, is_partly_in_words }
 import ./days { Day, Week, Weekday }
 import ./outline { Line, starts_with_digit }
 import ./problem { Place }
@@ -329,9 +329,16 @@ fn read_name(place: Place, typed: Str) -> Name {
 }
 
 fn read_amount(place: Place, text: Str) -> Amount {
-  Amount.parse(text) else fail place.problem(
-    "`{unicode.trim(text)}` isn't an amount such as 3, 250 g, 1.5 kg or 1 1/2 cups"
-  )
+  Amount.parse(text) else {
+    fault: Str = if is_partly_in_words(text) {
+      "is partly in words. Write one number in figures and then its unit, as in `1 1/2 kg` or "
+        + "`1.5 kg`"
+    } else {
+      "isn't an amount such as 3, 250 g, 1.5 kg or 1 1/2 cups"
+    }
+
+    fail place.problem("`{unicode.trim(text)}` {fault}")
+  }
 }
 
 fn read_positive_amount(place: Place, text: Str) -> Amount {
