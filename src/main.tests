@@ -1217,6 +1217,27 @@ test "other units may have several words, and names and methods any words" with 
   expect_page(text, expected)
 }
 
+test "a heading that's commented out above its lines is refused, with what to do" with scenarios {
+  text = """
+    recipe fig jam
+      makes 3 jars
+      sugar: 700 g
+    want
+      fig jam: 9 jars
+    stock
+      sugar: 100 g
+    # packets
+
+      # From the mill.
+      sugar: 5 kg
+    """
+  expect_mistake(
+    text,
+    "book.txt:8: this heading is commented out, but the lines under it aren't. Comment them out "
+      + "too, or remove the #. If it isn't meant as a heading, reword it",
+  )
+}
+
 test "a file can't send commands to the terminal" with scenarios {
   with_tool(() => {
     write_file("in", "recipe a\u{1b}\n makes 1\n b\u{1b}: 1\n > \u{1b}[2J\nwant\n a\u{1b}: 1")
