@@ -27,6 +27,8 @@
 15. Packets never change what's made, and a book without any has no sign of them on its page.
 16. An amount whose unit has one of README.md's joining words, such as `and`, is refused wherever
     it's written.
+17. In a file that's accepted, comments change nothing on the page.
+18. A heading other than a recipe's can't be commented out at the margin while its lines stay.
 
 ## Other rules
 - Jars in stock count toward those wanted, so wanting 12 jars with 2 in stock calls for 10 more.

@@ -88,6 +88,12 @@ pepper paste  100 g
 - **Comments** run from a `#` that begins a word to the end of the line, except in the method. A
   digit straight after that `#`, in any script, is a mistake. Write a grade with no space before it,
   as in `bulgur#2`, and a comment with a space after it, as in `# 2 jars`.
+- **A heading that's commented out** is a mistake if its lines aren't, since they'd join the section
+  above. That's a comment at the margin which, without its leading `#` signs and spaces, would be a
+  `want`, `stock`, `conversions`, `packets`, `calendar` or `market` heading, when the next line
+  that's neither blank nor a comment is indented. A whole section can be commented out. The rule
+  misses a heading that's deleted, one with a space before its `#`, one with more words, as in
+  `# packets for later`, and `# recipe NAME`.
 - **Numbers** look like `3`, `1.5`, `1/3`, `1 1/2`, `1½` or `١٢`.
 - **Units** of weight are g, kg, oz and lb. Those of volume are ml, l, tsp (5 ml), tbsp (15 ml) and
   cup (240 ml). They can be spelled out. Other words, such as `jars`, `ratl` or `heaped tsp`, are a

@@ -3,6 +3,7 @@ import big { Nat }
 import unicode
 import ./amount { Amount, in_ascii, is_partly_in_words }
 import ./days { Day, Week, Weekday }
+import ./keywords { after_keyword, heading_in }
 import ./outline { Line, starts_with_digit }
 import ./problem { Place }
 
@@ -105,22 +106,18 @@ pub fn Book.read(files: [(Text, Text)]) -> Book {
 }
 
 fn read_heading(line: Line, edit drafts: List<Draft>) -> Section {
-  heading = line.text.trim_suffix(":")
-  if after_keyword(heading, "recipe") is some(name) {
-    return start_recipe(line.place, read_name(line.place, name), edit drafts)
-  }
-
-  match heading.trim().lower_ascii() {
-    "conversions" => :conversions
-    "want" => :want
-    "stock" => :stock
-    "packets" => :packets
-    "calendar" => :calendar
-    "market" => :market
-    else => fail line.place.problem(
-      "expected `recipe NAME`, `conversions`, `want`, `stock`, `packets`, `calendar` or `market`, "
-        + "with its lines indented under it"
-    )
+  heading = heading_in(line.text) else fail line.place.problem(
+    "expected `recipe NAME`, `conversions`, `want`, `stock`, `packets`, `calendar` or `market`, "
+      + "with its lines indented under it"
+  )
+  match heading {
+    :recipe(name) => start_recipe(line.place, read_name(line.place, name), edit drafts)
+    :conversions => :conversions
+    :want => :want
+    :stock => :stock
+    :packets => :packets
+    :calendar => :calendar
+    :market => :market
   }
 }
 
@@ -231,12 +228,6 @@ fn CalendarDraft.finish(self) -> Calendar? {
     "the calendar needs a line such as `from 2027-09-04` indented under it"
   )
   Calendar { from, week: @week else Set.of(Weekday.all) }
-}
-
-// Returns the rest of `text` if its first word is `keyword`, with or without a colon.
-fn after_keyword(text: Str, keyword: Str) -> Str? {
-  (word, rest) = unicode.split_prefix_where(text, c => not c.is_space() and c != ':')
-  if word.equals_no_case_ascii(keyword) { unicode.trim(rest).trim_prefix(":") } else { none }
 }
 
 fn read_entry(line: Line) -> Entry {

@@ -1,6 +1,7 @@
 // Works out which line of a file is indented under which. Blank lines, comments and invisible
-// characters are dropped.
+// characters are dropped, but a comment is refused if it looks like a line's missing parent.
 import unicode
+import ./keywords { heading_in }
 import ./problem { Place }
 
 // `parent` is the position of an earlier line, or none at the margin.
@@ -9,8 +10,12 @@ pub data Line { place: Place, text: Text, parent: Int?, has_children: Bool = fal
 // A line that the next one may be under or beside.
 type OpenLine { indent: Text, position: Int }
 
+// A line with only a comment. The `text` begins with its #.
+type Comment { place: Place, indent: Text, text: Text }
+
 pub fn read(file: Str, contents: Str) -> List<Line> {
   var lines = List<Line>(), open = List<OpenLine>()
+  var comments = List<Comment>()  // Those since the last of `lines`.
   for index, raw in contents.lines() {
     place = Place { file, line: index + 1 }
     shown = visible(raw)
@@ -26,7 +31,20 @@ pub fn read(file: Str, contents: Str) -> List<Line> {
     }
 
     text = unicode.trim(content)
+    if rest.starts_with("#") { comments.push(Comment { place, indent, text: rest }) }
     if text.is_empty() { continue }
+
+    // This comes first, since a missing parent can be why the line doesn't line up.
+    for comment in comments {
+      if not indent.is_empty() and comment.is_section_heading() {
+        fail comment.place.problem(
+          "this heading is commented out, but the lines under it aren't. Comment them out too, or "
+            + "remove the #. If it isn't meant as a heading, reword it"
+        )
+      }
+    }
+
+    comments.clear()
 
     // Indents are compared as text, so a tab is never taken for some number of spaces.
     var lines_up = not open.is_empty() or indent.is_empty()
@@ -46,6 +64,14 @@ pub fn read(file: Str, contents: Str) -> List<Line> {
   }
 
   lines
+}
+
+// Whether it would begin a section other than a recipe, without its leading # signs and spaces.
+fn Comment.is_section_heading(self) -> Bool {
+  if not @indent.is_empty() { return false }
+  (_, line) = unicode.split_prefix_where(@text, c => c == '#' or c.is_space())
+  text = without_comment(@place, line) catch _ { return false }
+  heading_in(unicode.trim(text)) is some(heading) and heading is not :recipe(_)
 }
 
 // Drops invisible characters, such as the direction marks that editors put around Arabic.

@@ -1,0 +1,25 @@
+// Tells what kind of line a text is, by its keyword.
+import unicode
+
+// A recipe's heading holds its name, as it was typed.
+pub type Heading = recipe(Str) | conversions | want | stock | packets | calendar | market
+
+pub fn heading_in(line: Str) -> Heading? {
+  text = line.trim_suffix(":")
+  if after_keyword(text, "recipe") is some(name) { return :recipe(name) }
+  match text.trim().lower_ascii() {
+    "conversions" => :conversions
+    "want" => :want
+    "stock" => :stock
+    "packets" => :packets
+    "calendar" => :calendar
+    "market" => :market
+    else => none
+  }
+}
+
+// Returns the rest of `text` if its first word is `keyword`, with or without a colon.
+pub fn after_keyword(text: Str, keyword: Str) -> Str? {
+  (word, rest) = unicode.split_prefix_where(text, c => not c.is_space() and c != ':')
+  if word.equals_no_case_ascii(keyword) { unicode.trim(rest).trim_prefix(":") } else { none }
+}
