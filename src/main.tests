@@ -1238,6 +1238,71 @@ test "a heading that's commented out above its lines is refused, with what to do
   )
 }
 
+test "a nested preparation's first line that's commented out is refused, with what to do"
+    with scenarios {
+  text = """
+    recipe makdous
+      makes 4 jars
+      baby eggplants: 4 kg
+      # walnut filling: 600 g
+        makes 400 g
+        walnuts: 250 g
+    want
+      makdous: 4 jars
+    """
+  expect_mistake(
+    text,
+    "book.txt:4: this comment leaves the lines under it to the ingredient above. Comment them out "
+      + "too, or remove the #. If they are that ingredient's recipe, indent the comment like them",
+  )
+}
+
+test "a whole section, a whole preparation or one ingredient can be commented out" with scenarios {
+  text = """
+    recipe makdous
+      makes 4 jars
+      baby eggplants: 4 kg
+    #  garlic: 1 head
+      walnut filling: 600 g
+        # The old way.
+        makes 400 g
+        walnuts: 250 g
+      # pepper paste: 100 g
+      #   makes 500 g
+      #   red peppers: 3 kg
+    # packets
+    #   walnuts: 200 g
+    want
+      makdous: 4 jars
+    stock
+    # stock in the cellar
+      walnuts: 100 g
+    """
+  expected = """
+    WORKING ORDER
+
+    1. walnut filling: 2 batches, making 800 g
+       (600 g for makdous)
+       walnuts  500 g
+
+    2. makdous: 1 batch, making 4 jars
+       (4 jars for the shelf)
+       baby eggplants  4 kg
+       walnut filling  600 g
+
+    SHOPPING LIST
+
+    baby eggplants  4 kg
+    walnuts         400 g  (500 g needed, 100 g in stock)
+
+    LEFTOVERS
+
+    walnut filling  200 g
+
+    """
+  expect_page(text, expected)
+}
+
 test "a file can't send commands to the terminal" with scenarios {
   with_tool(() => {
     write_file("in", "recipe a\u{1b}\n makes 1\n b\u{1b}: 1\n > \u{1b}[2J\nwant\n a\u{1b}: 1")
