@@ -92,6 +92,10 @@ fn sample_rows() -> List<Row> {
 
 fn Row.is_read(self) -> Bool { @sign is none and not @text.is_empty() }
 
+fn Row.is_further_in_than(self, other: Row) -> Bool {
+  @indent.strip_prefix(other.indent) is some(more) and not more.is_empty()
+}
+
 fn Row.commented_out(self, sign: Sign, at_margin: Bool) -> Row {
   if at_margin {
     return Row { ..self, indent: "", text: @indent + @text, sign }
@@ -120,7 +124,7 @@ test "a line can be commented out with the lines under it, and never without the
       expect outcome_of(rows[..at] + hidden + rows[end..]) == outcome_of(kept)
     }
 
-    if hidden.size > 1 and row.role is :section {
+    if hidden.size > 1 and row.role is not :recipe {
       expect outcome_of(rows[..at] + hidden[..1] + below).starts_with("f:{at + 1}: ")
     }
   }
@@ -158,7 +162,16 @@ fn is_mistake(rows: [Row], at: Int) -> Bool {
   comment = rows[at]
   if comment.sign is none { return false }
   next = rows[at..].first_where(row => row.is_read()) else return false
-  comment.role is :section and comment.indent.is_empty() and not next.indent.is_empty()
+  if comment.role is :section and comment.indent.is_empty() and not next.indent.is_empty() {
+    return true
+  }
+
+  above = rows[..at].last_where(row => row.is_read()) else return false
+  heading = rows[..at].last_where(row => row.is_read() and row.indent.is_empty())
+  above.role is :ingredient
+    and heading?.role == :recipe
+    and next.is_further_in_than(above)
+    and not comment.is_further_in_than(above)
 }
 
 fn compare_with_rules(rows: [Row]) {
@@ -189,4 +202,25 @@ test "so is each kind of remark, at each line and depth" {
   for at in 0..=sample.size {
     compare_with_rules(edited_sample([:remark(u8(at), depth, :spaced, remark)]))
   }
+}
+
+fn line_refused(contents: Str) -> Int? {
+  _ = page_of(contents) catch problem { return problem.place.line }
+  none
+}
+
+test "of several comments that break either rule, the first is refused" {
+  start = "recipe a\n  makes 1\n  b: 1\n"
+  expect line_refused(start + "    # x\n  # y\n# stock\n    makes 1\n    c: 1") == 5
+  expect line_refused(start + "# stock\n  # y\n    makes 1\n    c: 1") == 4
+  expect line_refused(start + "  # y\n    makes 1\n    c: 1\n# stock\n c: 1") == 4
+}
+
+test "a comment's tab is no further in than an ingredient's spaces" {
+  expect line_refused("recipe a\n  makes 1\n  b: 1\n\t\t\t# y\n    makes 1\n    c: 1") == 4
+}
+
+test "a line under something that isn't an ingredient is itself the mistake" {
+  start = each("recipe a\n makes 1", "recipe a\n takes 1 day", "recipe a\n > Boil.", "stock\n a: 1")
+  expect line_refused(start + "\n # b: 1\n  makes 1") == 4
 }
