@@ -29,6 +29,8 @@
     it's written.
 17. In a file that's accepted, comments change nothing on the page.
 18. A heading other than a recipe's can't be commented out at the margin while its lines stay.
+19. A comment between an ingredient and the first line under it is indented further than the
+    ingredient.
 
 ## Other rules
 - Jars in stock count toward those wanted, so wanting 12 jars with 2 in stock calls for 10 more.
@@ -57,7 +59,11 @@
 - A recipe that isn't made can change the order of the steps and of one name's lines, and whether
   the list says `Salt` or `salt`.
 - Metric amounts move between g and kg, or ml and l, to suit their size.
-- Only the first mistake that's found is reported.
+- Only the first mistake that's found is reported. Of the comments that are mistakes, that's the
+  first, and a file's comments and indentation are checked before what its lines say.
+- A comment is only indented further than an ingredient if it begins with that ingredient's own
+  indentation, so a tab is never further in than spaces.
+- A heading with a comment after it, as in `# packets  # from the mill`, counts as commented out.
 - Lines end with LF or CR LF. Any other line break inside a line, such as a lone CR, is a mistake.
 - Invisible characters, such as the direction marks that editors put around Arabic, are ignored.
 - A `#` inside a name is refused unless a digit follows it, since it may be a comment.

@@ -94,6 +94,13 @@ pepper paste  100 g
   that's neither blank nor a comment is indented. A whole section can be commented out. The rule
   misses a heading that's deleted, one with a space before its `#`, one with more words, as in
   `# packets for later`, and `# recipe NAME`.
+- **A nested preparation's first line that's commented out** is a mistake too, since its recipe would
+  go to the ingredient above. So a line with only a comment, between an ingredient and the first
+  line under it, has to be indented further than that ingredient. The rule misses a first line
+  that's deleted, or whose `#` is typed further in. Nor does it apply if the ingredient above has
+  lines of its own: the stray lines are then refused for bringing a second `makes`, but if that's
+  commented out too, they join the recipe above. Any other comment is allowed, such as one
+  ingredient commented out at the margin.
 - **Numbers** look like `3`, `1.5`, `1/3`, `1 1/2`, `1½` or `١٢`.
 - **Units** of weight are g, kg, oz and lb. Those of volume are ml, l, tsp (5 ml), tbsp (15 ml) and
   cup (240 ml). They can be spelled out. Other words, such as `jars`, `ratl` or `heaped tsp`, are a

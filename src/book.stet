@@ -3,7 +3,7 @@ import big { Nat }
 import unicode
 import ./amount { Amount, in_ascii, is_partly_in_words }
 import ./days { Day, Week, Weekday }
-import ./keywords { after_keyword, heading_in }
+import ./keywords { after_keyword, heading_in, recipe_line_in }
 import ./outline { Line, starts_with_digit }
 import ./problem { Place }
 
@@ -149,25 +149,28 @@ fn Book.read_line(
 
 fn read_recipe_line(line: Line, position: Int, edit drafts: List<Draft>) -> Section {
   edit draft = drafts[position]
-  if line.text.strip_prefix(">") is some(instruction) {
-    draft.method.push(unicode.words(instruction).join(" "))
-  } else if after_keyword(line.text, "makes") is some(amount) {
-    if draft.makes is not none {
-      fail line.place.problem("{draft.name.text} already has a `makes` line")
-    }
+  match recipe_line_in(line.text) {
+    :method(instruction) => draft.method.push(unicode.words(instruction).join(" "))
+    :makes(amount) => {
+      if draft.makes is not none {
+        fail line.place.problem("{draft.name.text} already has a `makes` line")
+      }
 
-    draft.makes = read_positive_amount(line.place, amount)
-  } else if after_keyword(line.text, "takes") is some(days) {
-    if draft.takes is not none {
-      fail line.place.problem("{draft.name.text} already has a `takes` line")
+      draft.makes = read_positive_amount(line.place, amount)
     }
+    :takes(days) => {
+      if draft.takes is not none {
+        fail line.place.problem("{draft.name.text} already has a `takes` line")
+      }
 
-    draft.takes = read_wait(line.place, days)
-  } else {
-    ingredient = read_entry(line)
-    draft.ingredients.push(ingredient)
-    if line.has_children {
-      return start_recipe(line.place, ingredient.name, edit drafts)
+      draft.takes = read_wait(line.place, days)
+    }
+    :ingredient => {
+      ingredient = read_entry(line)
+      draft.ingredients.push(ingredient)
+      if line.has_children {
+        return start_recipe(line.place, ingredient.name, edit drafts)
+      }
     }
   }
 

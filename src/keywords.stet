@@ -4,6 +4,9 @@ import unicode
 // A recipe's heading holds its name, as it was typed.
 pub type Heading = recipe(Str) | conversions | want | stock | packets | calendar | market
 
+// A line of a recipe, with what follows its keyword.
+pub type RecipeLine = method(Str) | makes(Str) | takes(Str) | ingredient
+
 pub fn heading_in(line: Str) -> Heading? {
   text = line.trim_suffix(":")
   if after_keyword(text, "recipe") is some(name) { return :recipe(name) }
@@ -16,6 +19,13 @@ pub fn heading_in(line: Str) -> Heading? {
     "market" => :market
     else => none
   }
+}
+
+pub fn recipe_line_in(line: Str) -> RecipeLine {
+  if line.strip_prefix(">") is some(instruction) { return :method(instruction) }
+  if after_keyword(line, "makes") is some(amount) { return :makes(amount) }
+  if after_keyword(line, "takes") is some(days) { return :takes(days) }
+  :ingredient
 }
 
 // Returns the rest of `text` if its first word is `keyword`, with or without a colon.

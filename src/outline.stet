@@ -1,14 +1,17 @@
 // Works out which line of a file is indented under which. Blank lines, comments and invisible
 // characters are dropped, but a comment is refused if it looks like a line's missing parent.
 import unicode
-import ./keywords { heading_in }
+import ./keywords { heading_in, recipe_line_in }
 import ./problem { Place }
 
 // `parent` is the position of an earlier line, or none at the margin.
 pub data Line { place: Place, text: Text, parent: Int?, has_children: Bool = false }
 
 // A line that the next one may be under or beside.
-type OpenLine { indent: Text, position: Int }
+type OpenLine { indent: Text, position: Int, kind: Kind }
+
+// A `recipe` is the heading of one. It and its ingredients are the lines that ingredients go under.
+type Kind = recipe | ingredient | other
 
 // A line with only a comment. The `text` begins with its #.
 type Comment { place: Place, indent: Text, text: Text }
@@ -35,15 +38,7 @@ pub fn read(file: Str, contents: Str) -> List<Line> {
     if text.is_empty() { continue }
 
     // This comes first, since a missing parent can be why the line doesn't line up.
-    for comment in comments {
-      if not indent.is_empty() and comment.is_section_heading() {
-        fail comment.place.problem(
-          "this heading is commented out, but the lines under it aren't. Comment them out too, or "
-            + "remove the #. If it isn't meant as a heading, reword it"
-        )
-      }
-    }
-
+    for comment in comments { comment.check_above(indent, open.last()) }
     comments.clear()
 
     // Indents are compared as text, so a tab is never taken for some number of spaces.
@@ -59,11 +54,40 @@ pub fn read(file: Str, contents: Str) -> List<Line> {
 
     parent = open.last()?.position
     if parent is some(position) { lines[position].has_children = true }
-    open.push(OpenLine { indent, position: lines.size })
+    open.push(OpenLine { indent, position: lines.size, kind: kind_of(text, open.last()?.kind) })
     lines.push(Line { place, text, parent })
   }
 
   lines
+}
+
+fn kind_of(text: Str, parent: Kind?) -> Kind {
+  match parent {
+    none if heading_in(text) is some(:recipe(_)) => :recipe
+    some(:recipe | :ingredient) if recipe_line_in(text) is :ingredient => :ingredient
+    else => :other
+  }
+}
+
+// Fails if the next line, which has this `indent`, may have been under the comment. Without the
+// comment, it would go to a section or an ingredient that it was never meant for.
+fn Comment.check_above(self, indent: Str, previous: OpenLine?) {
+  if not indent.is_empty() and @is_section_heading() {
+    fail @place.problem(
+      "this heading is commented out, but the lines under it aren't. Comment them out too, or "
+        + "remove the #. If it isn't meant as a heading, reword it"
+    )
+  }
+
+  if previous is some(above)
+      and above.kind is :ingredient
+      and is_deeper(indent, above.indent)
+      and not is_deeper(@indent, above.indent) {
+    fail @place.problem(
+      "this comment leaves the lines under it to the ingredient above. Comment them out too, or "
+        + "remove the #. If they are that ingredient's recipe, indent the comment like them"
+    )
+  }
 }
 
 // Whether it would begin a section other than a recipe, without its leading # signs and spaces.
