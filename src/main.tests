@@ -999,7 +999,7 @@ test "totals are in the packet's unit, and enough stock buys no packet" with sce
   expect_page(text, expected)
 }
 
-test "a line that doesn't convert to its packet stays as it is" with scenarios {
+test "a line that doesn't convert to its packet stays as it is, with a note" with scenarios {
   text = """
     recipe olives
       makes 3 jars
@@ -1037,8 +1037,61 @@ test "a line that doesn't convert to its packet stays as it is" with scenarios {
 
     salt  1/6 kg
 
+    NOTES
+
+    - The shopping list has a line for olive oil that doesn't convert to its packet. Is a conversion missing?
+    - The shopping list has a line for salt that doesn't convert to its packet. Is a conversion missing?
+
     """
   expect_page(text, expected, options: "--exact")
+}
+
+test "a name whose packet is ignored gets one note, after the other notes" with scenarios {
+  text = """
+    recipe tomato jam
+      makes 3 jars
+      tomatoes: 1 1/2 cans
+      sugar: 700 g
+      sugar: 1 tbsp
+      salt: 10 g
+    want
+      tomato jam: 9 jars
+    stock
+      salt: 30 g
+    packets
+      tomatoes: 1 can
+      SUGAR: 1 kg bag
+      salt: 1 box
+      vinegar: 1 l
+    """
+  expected = """
+    WORKING ORDER
+
+    1. tomato jam: 3 batches, making 9 jars
+       (9 jars for the shelf)
+       tomatoes  4 1/2 cans
+       sugar     2.1 kg
+       sugar     3 tbsp
+       salt      30 g
+
+    SHOPPING LIST
+
+    sugar     2.1 kg
+    sugar     3 tbsp
+    tomatoes  4 1/2 cans
+
+    LEFTOVERS
+
+    Nothing will be left over.
+
+    NOTES
+
+    - vinegar has a packet, but no recipe mentions it. Is it spelled the same way?
+    - The shopping list has a line for sugar that doesn't convert to its packet. Is a conversion missing?
+    - The shopping list has a line for tomatoes that doesn't convert to its packet. Is a conversion missing?
+
+    """
+  expect_page(text, expected)
 }
 
 test "the calendar buys whole packets" with scenarios {
