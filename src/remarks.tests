@@ -1,4 +1,4 @@
-import ./helpers { nearly_matches, notes_on }
+import ./helpers { nearly_matches, notes_on, page_of }
 
 const pickles = """
   recipe pickles
@@ -182,4 +182,49 @@ test "what a packet has to spare isn't taken for stock that couldn't be counted"
   expect remarks_on(
     " salt: 10 g\nrecipe b\n makes 1\n salt: 20 g\nwant\n b: 1\npackets\n salt: 1 kg"
   ) == []
+}
+
+// No conversion is given, so only `kg` and `g` convert to each other.
+table Sold | unit: Str {
+  kg       | "kg"
+  g        | "g"
+  cup      | "cup"
+  can      | "can"
+  cans     | "cans"
+  kg_bag   | "kg bag"
+  count    | ""
+}
+
+type Grocery = sugar | oil | figs
+type Bought { grocery: Grocery, is_upper: Bool, sold: Sold, is_in_stock: Bool }
+
+test "whatever has a packet is listed in whole packets, or else gets one note" (
+  lines: [Bought; 6],
+  packets: [Sold?; 3],
+) {
+  var text = "want\n x: 1\nrecipe x\n makes 1\n y: 1\n", stock = "stock\n"
+  for line in lines {
+    name: Text = if line.is_upper { line.grocery.name.upper_ascii() } else { line.grocery.name }
+    text.add(" {name}: 1 {line.sold.unit}\n")
+    if line.is_in_stock { stock.add(" {name}: 1 {line.sold.unit}\n") }
+  }
+
+  text.add(stock + "packets\n")
+  for grocery in Grocery.all {
+    if packets[Int(grocery)] is some(sold) { text.add(" {grocery.name}: 2 {sold.unit}\n") }
+  }
+
+  page = page_of(text)
+  list = (page.cut_text("SHOPPING LIST").1 else "").cut_text("LEFTOVERS").0.lines()
+  var expected = List<Text>()
+  for grocery in Grocery.all.sorted_by(grocery => grocery.name) {
+    rows = list.filter(row => row.lower_ascii().starts_with(grocery.name))
+    if packets[Int(grocery)] is none or rows.all(row => row.contains(" x ")) { continue }
+    expected.push(
+      "The shopping list has a line for {rows[0].cut(' ').0} that doesn't convert to its packet. "
+        + "Is a conversion missing?"
+    )
+  }
+
+  expect notes_on(text) == notes_on(text).filter(note => not note.contains("its packet")) + expected
 }
