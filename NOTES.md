@@ -31,6 +31,7 @@
 18. A heading other than a recipe's can't be commented out at the margin while its lines stay.
 19. A comment between an ingredient and the first line under it is indented further than the
     ingredient.
+20. Whatever has a packet is bought in whole packets, or a note says that it isn't.
 
 ## Other rules
 - Jars in stock count toward those wanted, so wanting 12 jars with 2 in stock calls for 10 more.
@@ -48,7 +49,8 @@
   jar, pinch, sack and tin. Any other unit of the family's has to be spelled alike, case included.
 - Without a packet, a purchase isn't rounded to whole things, so the list may say 2 1/2 heads.
 - A packet is written like any amount to buy, so `1/2 kg` is 500 g, and `1/3 kg` is about 334 g.
-- A packet that converts to none of its name's lines does nothing, and gets no note.
+- A name gets one note if any of its lines on the shopping list doesn't convert to its packet,
+  spelled as in its first line there. A packet whose name isn't on the list gets no such note.
 - Leftovers include stock that wasn't touched, and jars beyond those wanted.
 - Totals are in the unit of the yield or the packet, or else of the first stock line, or else of the
   largest use in one batch of a recipe that's made this year. A tie goes to the use that would come
@@ -71,8 +73,9 @@
 - In a near match, `٢` is the same digit as `2`, a stretched Arabic word is the same as a plain one,
   and `œ` and `ß` count as two letters. The note spells the name as its first line on the list does.
 - A name with unused conversions gets one note, spelled as in the first of them.
-- The notes on stock come first, then those on near matches, conversions, market dates and packets.
-  Each kind is sorted by name, as the shopping list is. Notes don't change the exit code.
+- The notes on stock come first, then those on near matches, conversions, market dates, packets that
+  no recipe mentions and packets that don't convert. Each kind is sorted by name, as the shopping
+  list is. Notes don't change the exit code.
 - A recipe's line whose first word is `takes` is never an ingredient, just as with `makes`. It needs
   the word `day` or `days`, and either goes with any number.
 - Dates are written as `2027-09-04`, in digits of any script. Weekdays have three letters and spaces

@@ -148,7 +148,8 @@ walnuts         150 g
 - **A name with a packet** is bought in the fewest whole packets that cover what's lacking, or not
   at all if the stock is enough. Its totals are in the packet's unit, whatever its stock is in.
 - **A packet counts for** whatever converts to its unit. A line that doesn't convert is bought as if
-  there were no packet.
+  there were no packet, and its name gets a note. So does sugar by weight with a packet of
+  `1 kg bag`, which is a unit of its own, and a recipe in `cans` with a packet of `1 can`.
 - **Mistakes** are a packet of zero, a name's second packet, and a packet for something with a
   recipe. A packet whose name no recipe mentions gets a note.
 

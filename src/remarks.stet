@@ -14,6 +14,7 @@ pub fn about(book: Book, plan: Plan, style: Style) -> List<Text> {
     + about_conversions(book)
     + about_markets(book)
     + about_packets(book)
+    + about_ignored_packets(book, plan)
 }
 
 fn about_stock(plan: Plan, style: Style) -> List<Text> {
@@ -88,6 +89,27 @@ fn about_packets(book: Book) -> List<Text> {
   unmentioned(book.packets.map((_, packet) => packet.name), book).map(name => {
     "{name.text} has a packet, but no recipe mentions it. {spelling_question}"
   })
+}
+
+fn about_ignored_packets(book: Book, plan: Plan) -> List<Text> {
+  bought_loose(book, plan).values().map(name => {
+    "The shopping list has a line for {name.text} that doesn't convert to its packet. "
+      + "Is a conversion missing?"
+  })
+}
+
+// The names that have a packet, and yet a line on the shopping list that isn't in packets. Each is
+// spelled as in its first line, whichever that is.
+fn bought_loose(book: Book, plan: Plan) -> Map<NameKey, Name> {
+  var listed = Map<NameKey, Name>(), loose = Map<NameKey, Name>()
+  for balance in plan.balances {
+    key = balance.name.key
+    if balance.bought.is_zero() or not book.packets.has(key) { continue }
+    first = listed.get_or_insert(key, balance.name)
+    if balance.packets is none { loose.put(key, first) }
+  }
+
+  loose
 }
 
 // The first spelling of each of the names that's neither a recipe nor an ingredient, sorted.

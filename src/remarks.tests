@@ -181,7 +181,10 @@ test "the notes on packets come last, with or without a calendar" {
 test "what a packet has to spare isn't taken for stock that couldn't be counted" {
   expect remarks_on(
     " salt: 10 g\nrecipe b\n makes 1\n salt: 20 g\nwant\n b: 1\npackets\n salt: 1 kg"
-  ) == []
+  )
+    == [
+      "The shopping list has a line for salt that doesn't convert to its packet. Is a conversion missing?",
+    ]
 }
 
 // No conversion is given, so only `kg` and `g` convert to each other.
