@@ -1356,6 +1356,40 @@ test "a whole section, a whole preparation or one ingredient can be commented ou
   expect_page(text, expected)
 }
 
+test "a kilogramme is a kg, in a recipe and in a packet" with scenarios {
+  text = """
+    recipe fig jam
+      makes 3 jars
+      figs: 2 Kilogrammes
+      sugar: 700 g
+    want
+      fig jam: 9 jars
+    stock
+      figs: 1 kg
+    packets
+      sugar: 1 kilogramme
+    """
+  expected = """
+    WORKING ORDER
+
+    1. fig jam: 3 batches, making 9 jars
+       (9 jars for the shelf)
+       figs   6 kg
+       sugar  2.1 kg
+
+    SHOPPING LIST
+
+    figs   5 kg  (6 kg needed, 1 kg in stock)
+    sugar  3 kg  (3 x 1 kg, 2.1 kg needed)
+
+    LEFTOVERS
+
+    sugar  900 g
+
+    """
+  expect_page(text, expected)
+}
+
 test "a file can't send commands to the terminal" with scenarios {
   with_tool(() => {
     write_file("in", "recipe a\u{1b}\n makes 1\n b\u{1b}: 1\n > \u{1b}[2J\nwant\n a\u{1b}: 1")
