@@ -42,6 +42,20 @@ test "a standard unit is named by each of its spellings, in either case, and has
   }
 }
 
+// This lists no spellings, so it can't share a gap with the table.
+test "however a gram or a liter is spelled out, it has a plural and takes its prefix" {
+  (base, prefix, prefixed) =
+    each((Standard.g, "kilo", Standard.kg), (Standard.l, "milli", Standard.ml))
+  for spelling in base.spellings.words() {
+    if spelling.size <= 2 { continue }  // It's an abbreviation.
+    for ending in ["", "s"] {
+      word = spelling.trim_suffix("s") + ending
+      expect unit(word) == base.unit()
+      expect unit(prefix + word) == prefixed.unit()
+    }
+  }
+}
+
 test "each countable word is one unit with its plural, and a measure to itself" {
   singulars = "bag bottle box bunch clove crate glass handful head jar pinch sack tin"
   expect countable_words.map(pair => pair.0).join(" ") == singulars
