@@ -16,7 +16,7 @@ pub data Unit { measure: Measure, size: Fraction, singular: Text, plural: Text }
 // A unit's size is `top` / `bottom`.
 pub table Standard | measure: Measure | top: u64   | bottom: u64 | spellings: Str {
   g                | :weight          | 1          | 1           | "g gr gram grams gramme grammes"
-  kg               | :weight          | 1000       | 1           | "kg kgs kilo kilos kilogram kilograms"
+  kg               | :weight          | 1000       | 1           | "kg kgs kilo kilos kilogram kilograms kilogramme kilogrammes"
   oz               | :weight          | 45_359_237 | 1_600_000   | "oz ounce ounces"
   lb               | :weight          | 45_359_237 | 100_000     | "lb lbs pound pounds"
   ml               | :volume          | 1          | 1           | "ml milliliter milliliters millilitre millilitres"

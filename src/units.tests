@@ -22,7 +22,7 @@ test "standard units have their exact sizes" {
 fn spellings_of(standard: Standard) -> List<Str> {
   match standard {
     :g => ["g", "gr", "gram", "grams", "gramme", "grammes"]
-    :kg => ["kg", "kgs", "kilo", "kilos", "kilogram", "kilograms"]
+    :kg => ["kg", "kgs", "kilo", "kilos", "kilogram", "kilograms", "kilogramme", "kilogrammes"]
     :oz => ["oz", "ounce", "ounces"]
     :lb => ["lb", "lbs", "pound", "pounds"]
     :ml => ["ml", "milliliter", "milliliters", "millilitre", "millilitres"]
