@@ -1,9 +1,7 @@
 # Notes
 
 ## Open questions
-- **Does the rest of a fresh thing's packet keep until a later day?** Taken as yes, like stock. So a
-  name with market dates and a packet is only bought again when the earlier packets run out. New
-  packets for each day could come to more than the shopping list, against rules 12 and 13.
+None.
 
 ## Rules that must always hold
 1. We never run short: what's in stock, made and bought covers every recipe and every jar wanted.
@@ -51,6 +49,8 @@
 - A packet is written like any amount to buy, so `1/2 kg` is 500 g, and `1/3 kg` is about 334 g.
 - A name gets one note if any of its lines on the shopping list doesn't convert to its packet,
   spelled as in its first line there. A packet whose name isn't on the list gets no such note.
+- The rest of a fresh thing's packet keeps until a later day, like stock, however late that is. So a
+  name with market dates and a packet is only bought again when the earlier packets run out.
 - Leftovers include stock that wasn't touched, and jars beyond those wanted.
 - Totals are in the unit of the yield or the packet, or else of the first stock line, or else of the
   largest use in one batch of a recipe that's made this year. A tie goes to the use that would come
