@@ -226,6 +226,10 @@ plan (src/plan_rules.stet has their exact terms):
   own conversions links them. Each of those conversions holds exactly as it was given, and units of
   one measure keep their sizes.
 
+If a name has a packet, and some of it is bought other than in those packets, the notes that are
+handed over for printing include the one that says so (src/remarks.stet). That note's place, its
+spelling of the name, and that it's given just once and for no other name, are only tested.
+
 These hold for every calendar that's handed over for printing (src/schedule_rules.stet):
 
 - Each step starts on a working day, no earlier than `from`, and is ready just as many days later as
@@ -259,19 +263,22 @@ Only tested:
 
 - **Reading the files.** That covers their lines, numbers and dates, which recipe a line belongs to,
   which names match, and each unit's spellings, measure and size.
-- **What's refused.** Good files get a plan, and a mistake is reported at its line.
+- **What's refused.** Good files get a plan, and a mistake is reported at its line. That includes
+  amounts that are partly in words, and first lines that are commented out.
+- **That comments change nothing on the page** of a file that's accepted.
 - **Which of its possible days a step gets,** the earliest or the latest, and whether a name is
   bought day by day or all at once.
 - **That packets leave the working order and the steps' days as they were,** and that a page without
   any shows no sign of them.
 - **Printing.** That covers which unit a total without a packet is in, which way each figure is
-  rounded, what's in parentheses, the calendar's lines and the notes.
+  rounded, what's in parentheses, the calendar's lines and the other notes.
 
 Generated seasons, with names in mixed case and often with packets, are compared with a separate
 model, and are "cooked" from the page that `--exact` prints to see that nothing runs short. The
-notes on near matches are compared with a plain reading of their rule. Books are planned with and
-without the recipes that aren't made, to see that those change nothing that's bought or left over. A
-script runs 100,000 recipes, each with its own purchase.
+notes on near matches and on packets that don't convert, and the comments that are refused, are
+compared with plain readings of their rules. Books are planned with and without the recipes that
+aren't made, to see that those change nothing that's bought or left over. A script runs 100,000
+recipes, each with its own purchase.
 
 Generated calendars are compared with a model that tries every day, and are cooked from day by day.
 Their pages are also compared with those for no dates, to see that nothing else changes. Another

@@ -9,6 +9,15 @@ import ./wording { Style }
 const spelling_question = "Is it spelled the same way?"
 
 pub fn about(book: Book, plan: Plan, style: Style) -> List<Text> {
+  // Whatever has a packet is bought in packets, or a note says that it isn't.
+  claim every balance in plan.balances {
+    if is_loose(balance, book) {
+      any line in plan.balances {
+        line.name.key == balance.name.key and result.has(ignored_packet_note(line.name))
+      }
+    }
+  }
+
   about_stock(plan, style)
     + about_purchases(plan)
     + about_conversions(book)
@@ -92,17 +101,37 @@ fn about_packets(book: Book) -> List<Text> {
 }
 
 fn about_ignored_packets(book: Book, plan: Plan) -> List<Text> {
-  bought_loose(book, plan).values().map(name => {
-    "The shopping list has a line for {name.text} that doesn't convert to its packet. "
-      + "Is a conversion missing?"
-  })
+  bought_loose(book, plan).values().map(name => ignored_packet_note(name))
+}
+
+fn ignored_packet_note(name: Name) -> Text {
+  "The shopping list has a line for {name.text} that doesn't convert to its packet. "
+    + "Is a conversion missing?"
+}
+
+// It's on the shopping list with no count of packets, though its name has a packet.
+spec fn is_loose(balance: Balance, book: Book) -> Bool {
+  not balance.bought.is_zero() and balance.packets is none and book.packets.has(balance.name.key)
 }
 
 // The names that have a packet, and yet a line on the shopping list that isn't in packets. Each is
 // spelled as in its first line, whichever that is.
 fn bought_loose(book: Book, plan: Plan) -> Map<NameKey, Name> {
+  claim every key: NameKey {
+    result.has(key)
+      == any balance in plan.balances { balance.name.key == key and is_loose(balance, book) }
+  }
+
+  claim every key, name in result {
+    name.key == key and any balance in plan.balances { balance.name == name }
+  }
+
   var listed = Map<NameKey, Name>(), loose = Map<NameKey, Name>()
   for balance in plan.balances {
+    invariant every key, name in listed {
+      name.key == key and any line in plan.balances { line.name == name }
+    }
+
     key = balance.name.key
     if balance.bought.is_zero() or not book.packets.has(key) { continue }
     first = listed.get_or_insert(key, balance.name)
