@@ -48,3 +48,14 @@ printf 'recipe %s\n makes 1\n %s: 1\nwant\n %s: 1\n' \
   "${half}12$half" "${half}21$half" "${half}12$half" > long
 "$PROGRAM" long > out
 [ "$(grep -c 'is on the shopping list' out)" = 1 ]
+
+# Half a million headings are commented out, and only the line after them says if that's a mistake.
+awk 'BEGIN { print "stock"; for (i = 0; i < 500000; i++) print "# packets" }' > comments
+(cat comments; echo want) > allowed
+"$PROGRAM" allowed > out
+grep -qx 'Nothing to buy.' out
+(cat comments; echo ' sugar: 5 kg') > refused
+code=0
+"$PROGRAM" refused 2> err || code=$?
+[ "$code" = 1 ]
+grep -q 'refused:2: this heading is commented out' err

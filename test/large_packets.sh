@@ -19,3 +19,13 @@ grep -qx 'r100000  *1  *(1000000000000 x 0.000000000001, 1 needed)' out
 [ "$(grep -cx 'spice [0-9]*  *50 g  *(2 x 25 g, 30 g needed)' out)" = 100000 ]
 [ "$(grep -cx 'spice [0-9]*  *20 g' out)" = 100000 ]
 [ "$(grep -cx '   buy figs: 1 kg' out)" = 33334 ]
+
+# Each of 100,000 names has a packet that it doesn't convert to.
+awk 'BEGIN {
+  print "want\n a: 1\nrecipe a\n makes 1"
+  for (i = 0; i < 100000; i++) print " spice " i ": 30 g\n spice " i ": 1 tsp"
+  print "packets"
+  for (i = 0; i < 100000; i++) print " spice " i ": 1 can"
+}' > loose
+"$PROGRAM" loose > out
+[ "$(grep -c '^- The shopping list has a line for spice ' out)" = 100000 ]
