@@ -166,12 +166,17 @@ fn is_mistake(rows: [Row], at: Int) -> Bool {
     return true
   }
 
-  above = rows[..at].last_where(row => row.is_read()) else return false
-  heading = rows[..at].last_where(row => row.is_read() and row.indent.is_empty())
-  above.role is :ingredient
-    and heading?.role == :recipe
-    and next.is_further_in_than(above)
-    and not comment.is_further_in_than(above)
+  above = rows[..at].find_last_where(row => row.is_read()) else return false
+  is_ingredient(rows, above)
+    and next.is_further_in_than(rows[above])
+    and not comment.is_further_in_than(rows[above])
+}
+
+// It's no longer one if the edits have left it under anything but a recipe or an ingredient.
+fn is_ingredient(rows: [Row], at: Int) -> Bool {
+  parent = rows[..at].find_last_where(row => row.is_read() and rows[at].is_further_in_than(row))
+    else return false
+  rows[at].role is :ingredient and (rows[parent].role is :recipe or is_ingredient(rows, parent))
 }
 
 fn compare_with_rules(rows: [Row]) {
@@ -223,4 +228,10 @@ test "a comment's tab is no further in than an ingredient's spaces" {
 test "a line under something that isn't an ingredient is itself the mistake" {
   start = each("recipe a\n makes 1", "recipe a\n takes 1 day", "recipe a\n > Boil.", "stock\n a: 1")
   expect line_refused(start + "\n # b: 1\n  makes 1") == 4
+}
+
+test "a line that's stranded under `makes` is no ingredient, whatever is under it" {
+  rows = edited_sample([8, 4, 5].map(at => Edit.comment_out(u8(at), :spaced, false)))
+  expect outcome_of(rows) == "f:7: nothing can be indented under the line above"
+  compare_with_rules(rows)
 }
