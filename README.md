@@ -198,7 +198,7 @@ Sat 2027-09-25
   a name with market dates is only bought again when that runs out.
 - **Beware that the rest of a packet is taken to keep,** even if it's fresh, and no note says so. If
   figs come in 5 kg, and 1 kg is needed on 4 September and 2 kg on 30 October, they're all bought on
-  4 September. Give no packet to something that would spoil, and it's bought for each day.
+  4 September. For something that would spoil, give market dates and no packet.
 - **Mistakes** include a step whose earliest day is after one of its markets ends, a step that would
   be ready after 9999-12-31, and market dates for something with a recipe. There's one `from`, one
   `on` at most, and no second `takes` for a recipe or market line for a name. A market name that no
