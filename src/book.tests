@@ -1,10 +1,5 @@
+import ./helpers { book_of, show }
 import ./problem { Problem }
-
-fn book_of(text: Str) -> Book { Book.read([("f", text)]) }
-
-fn show(amount: Amount) -> Text {
-  "{amount.value.mixed_number()} {amount.unit.singular}".trim()
-}
 
 fn show_all(entries: [Entry]) -> Text {
   entries.map(entry => "{entry.name.key.folded} {show(entry.amount)}").join(", ")

@@ -1,6 +1,4 @@
-fn amount(text: Str) -> Amount {
-  Amount.parse(text) else panic("a test's amount is misspelled")
-}
+import ./helpers { amount }
 
 fn Converter.teach(edit self, left: Str, right: Str) -> Bool { @learn(amount(left), amount(right)) }
 

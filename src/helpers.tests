@@ -1,16 +1,20 @@
-// What several modules' tests share.
+// What several modules' tests share. Each takes a book as the text of one file, which is named f.
+import ./amount { Amount }
 import ./book { Book }
+import ./main { page_for }
 import ./plan { Plan }
-import ./report
-import ./schedule { Schedule }
 import ./wording { Style }
 
-// The page that's printed for a book in one file.
-pub fn page_of(text: Str, style: Style = :kitchen) -> Text {
-  book = Book.read([("f", text)])
-  plan = Plan.of(book)
-  report.write(book, plan, Schedule.of(book, plan), style)
-}
+pub fn book_of(text: Str) -> Book { Book.read([("f", text)]) }
+
+pub fn plan_of(text: Str) -> Plan { Plan.of(book_of(text)) }
+
+pub fn page_of(text: Str, style: Style = :kitchen) -> Text { page_for([("f", text)], style) }
+
+pub fn amount(text: Str) -> Amount { Amount.parse(text) else panic("`{text}` isn't an amount") }
+
+// Writes an amount exactly, without the program's own wording.
+pub fn show(shown: Amount) -> Text { "{shown.value.mixed_number()} {shown.unit.singular}".trim() }
 
 pub fn notes_on(text: Str) -> List<Text> {
   page_of(text).lines().filter_map(line => line.strip_prefix("- ").map(note => "{note}"))

@@ -1,5 +1,7 @@
+import ./helpers { book_of }
+
 fn summary(text: Str) -> List<Text> {
-  accounts = accounts_of(Book.read([("f", text)])) catch problem { return [problem.text()] }
+  accounts = accounts_of(book_of(text)) catch problem { return [problem.text()] }
   accounts.map(account => {
     users = account.demands.map(d => if d.user is some(user) { "{user}" } else { "shelf" })
     "{account.thing.name.text} for [{users.join(" ")}] with {account.stock.size} in stock"

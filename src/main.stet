@@ -27,7 +27,8 @@ fn complain(exit_code: u8, message: Str) -> u8 {
   io.report(exit_code, "mouneh: {system.unquoted_line(message)}")
 }
 
-fn page_for(files: [(Text, Text)], style: Style) -> Text {
+// Takes each file's name and contents. The tests get their pages from here too.
+pub fn page_for(files: [(Text, Text)], style: Style) -> Text {
   book = Book.read(files)
   plan = Plan.of(book)
   report.write(book, plan, Schedule.of(book, plan), style)

@@ -1,8 +1,7 @@
-import ./book { Book }
-import ./helpers { nearly_matches }
+import ./helpers { book_of, nearly_matches }
 
 fn names_of(typed: [Text]) -> List<Name> {
-  Book.read([("f", "stock\n" + typed.map(name => " {name}: 1\n").join(""))]).stock.map(e => e.name)
+  book_of("stock\n" + typed.map(name => " {name}: 1\n").join("")).stock.map(entry => entry.name)
 }
 
 fn is_near(name: Str, known: Str) -> Bool { find(names_of([name]), names_of([known])) == [0] }

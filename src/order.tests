@@ -1,3 +1,5 @@
+import ./helpers { book_of }
+
 // Each pair is a recipe's name and its ingredients.
 fn order_of(recipes: [(Str, Str)]) -> Text {
   var text = ""
@@ -6,7 +8,7 @@ fn order_of(recipes: [(Str, Str)]) -> Text {
     for ingredient in ingredients.words() { text.add(" {ingredient}: 1\n") }
   }
 
-  order = working_order(Book.read([("f", text)])) catch problem { return problem.text() }
+  order = working_order(book_of(text)) catch problem { return problem.text() }
   order.map(recipe => recipe.name.text).join(" ")
 }
 

@@ -1,10 +1,4 @@
-import ./helpers { page_of }
-
-fn plan_of(text: Str) -> Plan { Plan.of(Book.read([("f", text)])) }
-
-fn show(amount: Amount) -> Text {
-  "{amount.value.mixed_number()} {amount.unit.singular}".trim()
-}
+import ./helpers { page_of, plan_of, show }
 
 fn steps_of(text: Str) -> List<Text> {
   plan_of(text).steps.map(step => {

@@ -1,11 +1,11 @@
-import ./helpers { page_of }
+import ./helpers { book_of, page_of }
 
 // 2027-09-01 is a Wednesday.
 const september = "calendar\n from 2027-09-01\n"
 
 // Each is a step's name, and the days on which it starts and is ready.
 fn spans_in(text: Str) -> List<Text> {
-  book = Book.read([("f", text)])
+  book = book_of(text)
   plan = Plan.of(book)
   spans = (Schedule.of(book, plan) else panic("the book has a calendar")).spans
   List.filled_by(spans.size, at => {

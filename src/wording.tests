@@ -1,6 +1,5 @@
 import ./converter { Converter }
-
-fn amount(text: Str) -> Amount { Amount.parse(text) else panic("`{text}` isn't an amount") }
+import ./helpers { amount }
 
 fn kitchen(text: Str, rounding: Rounding = :nearest) -> Text {
   Style.kitchen.write(amount(text), rounding)
