@@ -1,4 +1,4 @@
-import ./helpers { book_of, show }
+import ./helpers { book_of, complaint, show }
 import ./problem { Problem }
 
 fn show_all(entries: [Entry]) -> Text {
@@ -161,11 +161,6 @@ test "a comment with no space before it is never taken for anything else" {
 
 expect show_all(book_of("stock\n bulgur#2: 1 kg #coarse").stock) == "bulgur#2 1 kg"
 
-fn complaint(text: Str) -> Text {
-  _ = book_of(text) catch problem { return problem.text() }
-  "accepted"
-}
-
 test "a # and a digit that begin a word are refused, anywhere but in a comment or the method" {
   grade = each(" ", "\t", "\u{a0}", " \u{200f}") + each("#2", "#10 cans", "#٢", "#\u{200f}2")
   lines: List<Text> = every_kind_of_line.lines().map(line => "{line}")
@@ -195,15 +190,16 @@ test "no digit of any script follows the # of a comment, even at the margin" {
   }
 }
 
-// Each place where an amount is written, with a * for it, and the number of its line.
+// Each place where an amount is written, with a * for it, and the number of its line. A second *
+// lets the book be planned whatever the unit is.
 const amount_places: List<(Text, Int)> = [
   ("recipe a\n makes *\n b: 1", 2),
   ("recipe a\n makes 1\n b: *", 3),
-  ("recipe a\n makes 1\n b: *\n  makes 1\n  c: 1", 3),
-  ("recipe a\n makes 1\n b: 1\n  makes *\n  c: 1", 4),
-  ("conversions\n a: * = 1 g", 2),
-  ("conversions\n a: 1 g = *", 2),
-  ("want\n a: *", 2),
+  ("recipe a\n makes 1\n b: *\n  makes *\n  c: 1", 3),
+  ("recipe a\n makes 1\n b: 1 ratl\n  makes *\n  c: 1\nconversions\n b: 1 ratl = *", 4),
+  ("conversions\n a: * = 1 ratl", 2),
+  ("conversions\n a: 1 ratl = *", 2),
+  ("want\n a: *\nrecipe a\n makes *\n b: 1", 2),
   ("stock\n a: *", 2),
   ("packets\n a: *", 2),
 ]

@@ -11,6 +11,17 @@ pub fn plan_of(text: Str) -> Plan { Plan.of(book_of(text)) }
 
 pub fn page_of(text: Str, style: Style = :kitchen) -> Text { page_for([("f", text)], style) }
 
+// The page, or else the mistake with its place.
+pub fn outcome_of(text: Str) -> Text {
+  page_of(text) catch problem { problem.text() }
+}
+
+// The mistake with its place, or else "accepted".
+pub fn complaint(text: Str) -> Text {
+  outcome = outcome_of(text)
+  if outcome.starts_with("WORKING ORDER") { "accepted" } else { outcome }
+}
+
 pub fn amount(text: Str) -> Amount { Amount.parse(text) else panic("`{text}` isn't an amount") }
 
 // Writes an amount exactly, without the program's own wording.

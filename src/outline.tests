@@ -1,4 +1,4 @@
-import ./helpers { page_of }
+import ./helpers { complaint, outcome_of }
 import ./problem { Problem }
 
 fn parents(contents: Str) -> List<Int> { read("f", contents).map(line => line.parent else -1) }
@@ -108,10 +108,6 @@ fn file_of(rows: [Row]) -> Text {
   rows.map(row => "{row.indent}{row.sign?.typed else ""}{row.text}\n").join("")
 }
 
-fn outcome_of(rows: [Row]) -> Text {
-  page_of(file_of(rows)) catch problem { problem.text() }
-}
-
 test "a line can be commented out with the lines under it, and never without them" {
   (sign, at_margin) = (each(Sign.all), each(false, true))
   rows = sample_rows()
@@ -119,13 +115,13 @@ test "a line can be commented out with the lines under it, and never without the
     below = rows[at + 1..]
     end = at + 1 + (below.find_where(next => next.indent.size <= row.indent.size) else below.size)
     hidden = rows[at..end].map(part => part.commented_out(sign, at_margin))
-    kept = rows[..at] + rows[end..]
-    if outcome_of(kept).starts_with("WORKING ORDER") {
-      expect outcome_of(rows[..at] + hidden + rows[end..]) == outcome_of(kept)
+    kept = file_of(rows[..at] + rows[end..])
+    if complaint(kept) == "accepted" {
+      expect outcome_of(file_of(rows[..at] + hidden + rows[end..])) == outcome_of(kept)
     }
 
     if hidden.size > 1 and row.role is not :recipe {
-      expect outcome_of(rows[..at] + hidden[..1] + below).starts_with("f:{at + 1}: ")
+      expect complaint(file_of(rows[..at] + hidden[..1] + below)).starts_with("f:{at + 1}: ")
     }
   }
 }
@@ -182,18 +178,18 @@ fn is_ingredient(rows: [Row], at: Int) -> Bool {
 fn compare_with_rules(rows: [Row]) {
   at = List.filled_by(rows.size, at => is_mistake(rows, at)).find(true) else {
     blanked = rows.map(row => if row.is_read() { row } else { Row { ..row, text: "", sign: none } })
-    expect outcome_of(rows) == outcome_of(blanked)
+    expect outcome_of(file_of(rows)) == outcome_of(file_of(blanked))
     return
   }
 
   // The edits may have left an earlier line that lines up with nothing.
   _ = read("f", file_of(rows[..at])) catch problem {
-    expect outcome_of(rows) == problem.text()
+    expect complaint(file_of(rows)) == problem.text()
     return
   }
 
   start = "f:{at + 1}: this "
-  expect outcome_of(rows).first_bytes(start.size) == start
+  expect complaint(file_of(rows)).first_bytes(start.size) == start
 }
 
 test "the first comment that breaks a rule is refused, and any others change nothing" (
@@ -209,29 +205,25 @@ test "so is each kind of remark, at each line and depth" {
   }
 }
 
-fn line_refused(contents: Str) -> Int? {
-  _ = page_of(contents) catch problem { return problem.place.line }
-  none
-}
-
 test "of several comments that break either rule, the first is refused" {
   start = "recipe a\n  makes 1\n  b: 1\n"
-  expect line_refused(start + "    # x\n  # y\n# stock\n    makes 1\n    c: 1") == 5
-  expect line_refused(start + "# stock\n  # y\n    makes 1\n    c: 1") == 4
-  expect line_refused(start + "  # y\n    makes 1\n    c: 1\n# stock\n c: 1") == 4
+  expect complaint(start + "    # x\n  # y\n# stock\n    makes 1\n    c: 1").starts_with("f:5: ")
+  expect complaint(start + "# stock\n  # y\n    makes 1\n    c: 1").starts_with("f:4: ")
+  expect complaint(start + "  # y\n    makes 1\n    c: 1\n# stock\n c: 1").starts_with("f:4: ")
 }
 
 test "a comment's tab is no further in than an ingredient's spaces" {
-  expect line_refused("recipe a\n  makes 1\n  b: 1\n\t\t\t# y\n    makes 1\n    c: 1") == 4
+  expect complaint("recipe a\n  makes 1\n  b: 1\n\t\t\t# y\n    makes 1\n    c: 1")
+    .starts_with("f:4: ")
 }
 
 test "a line under something that isn't an ingredient is itself the mistake" {
   start = each("recipe a\n makes 1", "recipe a\n takes 1 day", "recipe a\n > Boil.", "stock\n a: 1")
-  expect line_refused(start + "\n # b: 1\n  makes 1") == 4
+  expect complaint(start + "\n # b: 1\n  makes 1").starts_with("f:4: ")
 }
 
 test "a line that's stranded under `makes` is no ingredient, whatever is under it" {
   rows = edited_sample([8, 4, 5].map(at => Edit.comment_out(u8(at), :spaced, false)))
-  expect outcome_of(rows) == "f:7: nothing can be indented under the line above"
+  expect complaint(file_of(rows)) == "f:7: nothing can be indented under the line above"
   compare_with_rules(rows)
 }

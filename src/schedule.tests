@@ -1,4 +1,4 @@
-import ./helpers { book_of, page_of }
+import ./helpers { book_of, complaint }
 
 // 2027-09-01 is a Wednesday.
 const september = "calendar\n from 2027-09-01\n"
@@ -11,11 +11,6 @@ fn spans_in(text: Str) -> List<Text> {
   List.filled_by(spans.size, at => {
     "{plan.steps[at].scaled.name.text} {days.write(spans[at].start)}, {days.write(spans[at].ready)}"
   })
-}
-
-fn complaint(text: Str) -> Text {
-  _ = page_of(text) catch problem { return problem.text() }
-  "accepted"
 }
 
 const makdous = """
