@@ -22,14 +22,37 @@ pub fn complaint(text: Str) -> Text {
   if outcome.starts_with("WORKING ORDER") { "accepted" } else { outcome }
 }
 
+// What's under each of a page's titles. A section that's out of order stays inside the one above
+// it.
+pub fn sections_of(page: Str) -> Map<Text, Text> {
+  var sections = Map<Text, Text>(), rest = "\n{page}"
+  for title in ["NOTES", "CALENDAR", "LEFTOVERS", "SHOPPING LIST", "WORKING ORDER"] {
+    (above, some(body)) = rest.cut_text("\n{title}\n\n") else continue
+    sections[title] = body
+    rest.truncate(above.size)
+  }
+
+  expect rest == ""
+  sections
+}
+
+// A section's lines, without the blank ones or the one that says that it's empty.
+pub fn rows_under(title: Str, page: Str) -> List<Text> {
+  body = sections_of(page).get(title) else return []
+  body.lines()
+    .filter(row => not row.is_empty() and not row.starts_with("Nothing"))
+    .map(row => "{row}")
+}
+
+pub fn notes_on(text: Str) -> List<Text> {
+  rows_under("NOTES", page_of(text))
+    .map(row => "{row.strip_prefix("- ") else panic("no dash: {row}")}")
+}
+
 pub fn amount(text: Str) -> Amount { Amount.parse(text) else panic("`{text}` isn't an amount") }
 
 // Writes an amount exactly, without the program's own wording.
 pub fn show(shown: Amount) -> Text { "{shown.value.mixed_number()} {shown.unit.singular}".trim() }
-
-pub fn notes_on(text: Str) -> List<Text> {
-  page_of(text).lines().filter_map(line => line.strip_prefix("- ").map(note => "{note}"))
-}
 
 // The rule for two names' letters and digits, found by trying each slip at each place.
 pub fn nearly_matches(name: [Char], recipe: [Char]) -> Bool {

@@ -1,4 +1,4 @@
-import ./helpers { page_of, plan_of, show }
+import ./helpers { page_of, plan_of, sections_of, show }
 
 fn steps_of(text: Str) -> List<Text> {
   plan_of(text).steps.map(step => {
@@ -150,13 +150,12 @@ fn book_text(cards: [Card], only_made: Bool) -> Text {
   text
 }
 
-fn after_the_steps(text: Str) -> Text {
-  page_of(text).cut_text("SHOPPING LIST").1 else panic("every page has a shopping list")
-}
-
 test "the recipes that aren't made change nothing that's bought or left over" (cards: [Card; 5]) {
-  expect after_the_steps(book_text(cards, only_made: false))
-    == after_the_steps(book_text(cards, only_made: true))
+  with_all = sections_of(page_of(book_text(cards, only_made: false)))
+  with_made = sections_of(page_of(book_text(cards, only_made: true)))
+  for title in ["SHOPPING LIST", "LEFTOVERS"] { expect with_all[title] == with_made[title] }
+
+  expect with_all.get("NOTES") == with_made.get("NOTES")
 }
 
 fn number_of(step: Step) -> Int {

@@ -1,4 +1,4 @@
-import ./helpers { page_of }
+import ./helpers { page_of, rows_under }
 
 // The peel starts on the 1st, and the jam on the 4th.
 const jam = """
@@ -22,7 +22,7 @@ const converted = "conversions\n sugar: 1 cup = 200 g\n"
 // Each begins with its day of the month.
 fn purchases_in(text: Str) -> List<Text> {
   var bought = List<Text>(), day = ""
-  for line in page_of(text, :exact).lines() {
+  for line in rows_under("CALENDAR", page_of(text, :exact)) {
     if line.cut_text("2027-09-") is (_, some(number)) and not line.starts_with(" ") { day = number }
     if line.strip_prefix("   buy ") is some(what) { bought.push("{day} {what}") }
   }

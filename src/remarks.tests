@@ -1,4 +1,4 @@
-import ./helpers { nearly_matches, notes_on, page_of }
+import ./helpers { nearly_matches, notes_on, page_of, rows_under }
 
 const pickles = """
   recipe pickles
@@ -217,8 +217,7 @@ test "whatever has a packet is listed in whole packets, or else gets one note" (
     if packets[Int(grocery)] is some(sold) { text.add(" {grocery.name}: 2 {sold.unit}\n") }
   }
 
-  page = page_of(text)
-  list = (page.cut_text("SHOPPING LIST").1 else "").cut_text("LEFTOVERS").0.lines()
+  list = rows_under("SHOPPING LIST", page_of(text))
   var expected = List<Text>()
   for grocery in Grocery.all.sorted_by(grocery => grocery.name) {
     rows = list.filter(row => row.lower_ascii().starts_with(grocery.name))

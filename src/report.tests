@@ -2,7 +2,7 @@
 // program. The model counts in twelfths of a gram, which every generated amount is a multiple of.
 import random { Rng }
 import time { Date }
-import ./helpers { page_of }
+import ./helpers { page_of, rows_under, sections_of }
 
 // A recipe may call for any later thing. The last two are bought, and oil has no conversions.
 type Thing = makdous | filling | paste | brine | salt | oil
@@ -179,18 +179,9 @@ fn Pantry.add_row(edit self, row: Str, sign: Int) {
   }
 }
 
-fn rows_under(title: Str, printed: Str) -> List<Text> {
-  var rows = List<Text>(), heading = ""
-  for line in printed.lines() {
-    if line.is_empty() or line.starts_with("Nothing") { continue }
-    if ["WORKING ORDER", "SHOPPING LIST", "LEFTOVERS", "CALENDAR", "NOTES"].has(line) {
-      heading = line
-    } else if heading == title {
-      rows.push(line.lower_ascii())
-    }
-  }
-
-  rows
+// The model's names have no case, so its readers take a section in lower case.
+fn lower_rows(title: Str, page: Str) -> List<Text> {
+  rows_under(title, page).map(row => row.lower_ascii())
 }
 
 fn Season.printed(self) -> Text { page_of(@text(), :exact) }
@@ -198,14 +189,14 @@ fn Season.printed(self) -> Text { page_of(@text(), :exact) }
 test "the printed plan matches the model" (season: Season) {
   printed = season.printed()
   var answer = Answer {}
-  for row in rows_under("WORKING ORDER", printed) {
+  for row in lower_rows("WORKING ORDER", printed) {
     if row.starts_with(" ") { continue }
     words = row.words().list()
     answer.batches[words[1].trim_suffix(":")] = number(words[2])
   }
 
-  for row in rows_under("SHOPPING LIST", printed) { answer.bought.add_row(row, 1) }
-  for row in rows_under("LEFTOVERS", printed) { answer.left.add_row(row, 1) }
+  for row in lower_rows("SHOPPING LIST", printed) { answer.bought.add_row(row, 1) }
+  for row in lower_rows("LEFTOVERS", printed) { answer.left.add_row(row, 1) }
 
   expect answer == season.model()
 }
@@ -213,9 +204,9 @@ test "the printed plan matches the model" (season: Season) {
 test "a cook who follows the page never runs short, and ends with its leftovers" (season: Season) {
   printed = season.printed()
   var pantry = season.pantry()
-  for row in rows_under("SHOPPING LIST", printed) { pantry.add_row(row, 1) }
+  for row in lower_rows("SHOPPING LIST", printed) { pantry.add_row(row, 1) }
 
-  for row in rows_under("WORKING ORDER", printed) {
+  for row in lower_rows("WORKING ORDER", printed) {
     if row.cut_text(", making ") is (heading, some(made)) {
       pantry.add_row("{heading.words().list()[1].trim_suffix(":")} {made}", 1)
     } else if not row.trim().starts_with("(") {
@@ -226,7 +217,7 @@ test "a cook who follows the page never runs short, and ends with its leftovers"
   }
 
   pantry.set_aside_wanted(season)
-  for row in rows_under("LEFTOVERS", printed) { pantry.add_row(row, -1) }
+  for row in lower_rows("LEFTOVERS", printed) { pantry.add_row(row, -1) }
 
   expect pantry == Pantry {}
 }
@@ -234,7 +225,7 @@ test "a cook who follows the page never runs short, and ends with its leftovers"
 test "a line is its count of packets, in their unit, just if a packet counts for it" (
   season: Season,
 ) {
-  for row in rows_under("SHOPPING LIST", season.printed()) {
+  for row in lower_rows("SHOPPING LIST", season.printed()) {
     var listed = Pantry {}, in_packets = Pantry {}
     listed.add_row(row, 1)
     (figure, remark) = row.cut('(')
@@ -257,12 +248,12 @@ test "packets change neither the working order nor a step's day" (season: Season
 }
 
 fn work_in(season: Season, dates: Dates) -> List<Text> {
-  steps = rows_under("WORKING ORDER", season.printed())
+  steps = lower_rows("WORKING ORDER", season.printed())
   printed = page_of(dates.added_to(season), :exact) catch problem {
     return steps + [problem.text()]
   }
 
-  steps + rows_under("CALENDAR", printed).filter(row => not row.starts_with("   buy "))
+  steps + lower_rows("CALENDAR", printed).filter(row => not row.starts_with("   buy "))
 }
 
 type FewDays = Int where 0 <= it <= 9
@@ -325,7 +316,7 @@ type Diary {
 }
 
 fn Diary.new(season: Season, dates: Dates) -> Diary {
-  headings = rows_under("WORKING ORDER", season.printed()).filter(row => not row.starts_with(" "))
+  headings = lower_rows("WORKING ORDER", season.printed()).filter(row => not row.starts_with(" "))
   steps = headings.map(row => thing_named(row.words().list()[1].trim_suffix(":")))
   Diary { season, dates, answer: season.model(), steps }
 }
@@ -410,7 +401,7 @@ fn Diary.workdays(self) -> List<Workday> {
 
 fn workdays_on(printed: Str) -> List<Workday> {
   var workdays = List<Workday>()
-  for row in rows_under("CALENDAR", printed) {
+  for row in lower_rows("CALENDAR", printed) {
     if not row.starts_with(" ") {
       workdays.push(Workday { heading: row })
       continue
@@ -496,7 +487,7 @@ fn follow_calendar(season: Season, dates: Dates) {
   batches = season.model().batches
   var pantry = season.pantry(), to_buy = Pantry {}
   var arrivals = List.filled(horizon, List<Thing>())
-  for row in rows_under("SHOPPING LIST", printed) { to_buy.add_row(row, 1) }
+  for row in lower_rows("SHOPPING LIST", printed) { to_buy.add_row(row, 1) }
 
   for day in 0..horizon {
     today = heading_of(day)
@@ -530,7 +521,7 @@ fn follow_calendar(season: Season, dates: Dates) {
   }
 
   pantry.set_aside_wanted(season)
-  for row in rows_under("LEFTOVERS", printed) { pantry.add_row(row, -1) }
+  for row in lower_rows("LEFTOVERS", printed) { pantry.add_row(row, -1) }
 
   expect pantry == Pantry {} and to_buy.shelves.all((_, amount) => amount == 0)
 }
@@ -538,15 +529,15 @@ fn follow_calendar(season: Season, dates: Dates) {
 test "dates change nothing on the page but its calendar" (season: Season, dates: Dates) {
   style = each(Style.all)
   printed = page_of(dates.added_to(season), style) catch _ { return }
-  (before, some(rest)) = printed.cut_text("\nCALENDAR\n") else panic("there's no calendar")
-  notes = rest.cut_text("\nNOTES\n").1.map(lines => "\nNOTES\n{lines}") else ""
+  var sections = sections_of(printed)
+  expect sections.swap_remove("CALENDAR") is not none
 
   // Oil's market may be for a name that no recipe mentions.
-  others = notes.lines()
-    .filter(line => not line.contains("has market dates"))
-    .map(line => "{line}\n")
-    .join("")
-  expect (before + others).trim_suffix("\nNOTES\n\n") == page_of(season.text(), style)
+  notes = (sections.swap_remove("NOTES") else "").lines()
+    .filter(note => not note.contains("has market dates"))
+    .map(note => "{note}\n")
+  if not notes.is_empty() { sections["NOTES"] = notes.join("") }
+  expect sections == sections_of(page_of(season.text(), style))
 }
 
 // Every figure in this season's plan ends in a third or in two thirds. The two together tell
@@ -681,7 +672,7 @@ test "the calendar has the days with work in order, and each day's steps in work
     calendar
       from 2027-12-24
     """
-  expect page_of(season).cut_text("CALENDAR\n\n").1 == """
+  expect sections_of(page_of(season))["CALENDAR"] == """
     Fri 2027-12-24
        start starter (step 2), ready Sun 2027-12-26
 
