@@ -23,14 +23,21 @@ const season = """
     fig jam: 1 jar
   """
 
-fn with_tool(scene: fn()) {
+pub fn with_tool(scene: fn()) {
   scenarios.run(main, autostart: false, files: [("recipes", recipes), ("season", season)], scene)
 }
 
-fn expect_page(text: Str, expected: Str, options: Str = "") {
+pub fn expect_page(text: Str, expected: Str, options: Str = "") {
   with_tool(() => {
     write_file("book.txt", text)
     expect run_command("{options} book.txt".trim()) == CommandResult { stdout: expected }
+  })
+}
+
+pub fn expect_mistake(text: Str, message: Str) {
+  with_tool(() => {
+    write_file("book.txt", text)
+    expect run_command("book.txt") == CommandResult { exit_code: 1, stderr: "mouneh: {message}\n" }
   })
 }
 
@@ -332,12 +339,11 @@ test "a grade where a comment would begin is refused, with both ways out" with s
     (4, "recipe kishk\n  makes 1 kg\n  yogurt: 2 kg\n  #2 bulgur: 1 kg\nwant\n  kishk: 2 kg\n"),
     (3, "recipe kishk\n  makes 1 kg\n  bulgur #2: 1 kg\nwant\n  kishk: 2 kg\n"),
   )
-  stderr = "mouneh: book.txt:{line}: a # before a digit may be a grade or a comment. Write a grade "
-    + "as in `bulgur#2`, or put a space after the # for a comment\n"
-  with_tool(() => {
-    write_file("book.txt", text)
-    expect run_command("book.txt") == CommandResult { exit_code: 1, stderr }
-  })
+  expect_mistake(
+    text,
+    "book.txt:{line}: a # before a digit may be a grade or a comment. Write a grade "
+      + "as in `bulgur#2`, or put a space after the # for a comment",
+  )
 }
 
 test "a grade in a name, a comment or the method is left alone" with scenarios {
@@ -639,10 +645,7 @@ test "the notes on market dates come last, and what's in stock has no market" wi
     - Olivs has market dates, but no recipe mentions it. Is it spelled the same way?
 
     """
-  with_tool(() => {
-    write_file("book.txt", text)
-    expect run_command("--exact book.txt") == CommandResult { stdout: expected }
-  })
+  expect_page(text, expected, options: "--exact")
 }
 
 test "without a calendar, waits and market dates change nothing" with scenarios {
@@ -851,13 +854,6 @@ test "a preparation starts on its market's last working day, if its user comes l
 
     """
   expect_page(text, expected)
-}
-
-fn expect_mistake(text: Str, message: Str) {
-  with_tool(() => {
-    write_file("book.txt", text)
-    expect run_command("book.txt") == CommandResult { exit_code: 1, stderr: "mouneh: {message}\n" }
-  })
 }
 
 test "a step that would miss its market stops the plan" with scenarios {
