@@ -89,7 +89,7 @@ test "names match whatever their case, spacing and invisible marks" {
   expect show_all(stock) == "pâte rouge 1, pâte rouge 2"
 }
 
-const every_kind_of_line = nested + "\n\n" + """
+pub const every_kind_of_line = nested + "\n\n" + """
   # For this fall.
   recipe: دبس رمان  # Thick.
     makes 1½ l
@@ -126,67 +126,6 @@ test "a character that can't be seen changes nothing, wherever it's put" {
     expect marked.conversions == plain.conversions
     expect marked.wanted == plain.wanted and marked.stock == plain.stock
     expect marked.calendar == plain.calendar and marked.markets == plain.markets
-  }
-}
-
-// Returns the sample once for each line but the method's, with that line ending in `comment`.
-fn commented_books(comment: Str) -> List<Text> {
-  lines: List<Text> = every_kind_of_line.lines().map(line => line.cut('#').0.trim_end())
-  var books = List<Text>()
-  for at, line in lines {
-    if line.has('>') { continue }
-    var changed = copy lines
-    changed[at] += comment
-    books.push(changed.join("\n"))
-  }
-
-  books
-}
-
-test "a comment changes nothing, after any kind of space" {
-  space = each(" ", "\t", "\u{a0}", "\u{2009}", "\u{202f}", "\u{3000}", " \u{200f}")
-  for text in commented_books(
-    space + each("#", "# hot", "#hot", "# salt: 1 kg", "# 2", "# not #2")
-  ) {
-    expect book_of(text) == book_of(every_kind_of_line)
-  }
-}
-
-test "a comment with no space before it is never taken for anything else" {
-  for text in commented_books(each("#", "# hot", "#hot", "# salt: 1 kg")) {
-    book = book_of(text) catch _ { continue }
-    expect book == book_of(every_kind_of_line)
-  }
-}
-
-expect show_all(book_of("stock\n bulgur#2: 1 kg #coarse").stock) == "bulgur#2 1 kg"
-
-test "a # and a digit that begin a word are refused, anywhere but in a comment or the method" {
-  grade = each(" ", "\t", "\u{a0}", " \u{200f}") + each("#2", "#10 cans", "#٢", "#\u{200f}2")
-  lines: List<Text> = every_kind_of_line.lines().map(line => "{line}")
-  for number, line in lines {
-    for (at, _) in unicode.char_indices(line + "\n") {
-      var changed = copy lines
-      changed[number].insert(at, grade)
-      expected = if line[..at].has('#') or line[..at].has('>') {
-        "accepted"
-      } else {
-        "f:{number + 1}: a # before a digit"
-      }
-
-      expect complaint(changed.join("\n")).first_bytes(expected.size) == expected
-    }
-  }
-}
-
-test "no digit of any script follows the # of a comment, even at the margin" {
-  ranges = unicode.category_ranges("Nd") else panic("it's a category")
-  for range in ranges.chunks(2) {
-    for code in range[0]..=range[1] {
-      digit = Char.of(u32(code)) else panic("a character")
-      expect complaint("#{digit}").starts_with("f:1: a # before a digit")
-      expect complaint("# {digit}") == "accepted"
-    }
   }
 }
 

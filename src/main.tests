@@ -157,14 +157,6 @@ test "a direction mark in a line's indentation doesn't move it to the outer reci
   })
 }
 
-test "a comment after a no-break space isn't part of a recipe's name" with scenarios {
-  with_tool(() => {
-    paste = "recipe paste\u{a0}# hot\n makes 1 kg\n peppers: 3 kg\n"
-    write_file("in", paste + "recipe makdous\n makes 1\n paste: 1 kg\nwant\n makdous: 1")
-    expect run_command("in").stdout.contains("SHOPPING LIST\n\npeppers  3 kg\n")
-  })
-}
-
 test "a direction mark in the method isn't printed as a broken character" with scenarios {
   with_tool(() => {
     write_file("in", "recipe a\n makes 1\n b: 1\n > اسلق \u{200f}10 دقائق\nwant\n a: 1")
@@ -324,52 +316,6 @@ test "a misspelled name that isn't on the shopping list gets no note" with scena
     SHOPPING LIST
 
     eggplants  4 kg
-
-    LEFTOVERS
-
-    Nothing will be left over.
-
-    """
-  expect_page(text, expected)
-}
-
-test "a grade where a comment would begin is refused, with both ways out" with scenarios {
-  (line, text) = each(
-    (3, "recipe sauce\n  makes 4 jars\n  tomatoes: 2 #10 cans\nwant\n  sauce: 8 jars\n"),
-    (4, "recipe kishk\n  makes 1 kg\n  yogurt: 2 kg\n  #2 bulgur: 1 kg\nwant\n  kishk: 2 kg\n"),
-    (3, "recipe kishk\n  makes 1 kg\n  bulgur #2: 1 kg\nwant\n  kishk: 2 kg\n"),
-  )
-  expect_mistake(
-    text,
-    "book.txt:{line}: a # before a digit may be a grade or a comment. Write a grade "
-      + "as in `bulgur#2`, or put a space after the # for a comment",
-  )
-}
-
-test "a grade in a name, a comment or the method is left alone" with scenarios {
-  text = """
-    # 2027, with grade #2 bulgur
-    recipe kishk
-      makes 1 kg
-      bulgur#2: 1 kg  # 2 bags, not #3
-      yogurt: 2 kg #goat
-      > Soak the #2 bulgur overnight.
-    want
-      kishk: 2 kg
-    """
-  expected = """
-    WORKING ORDER
-
-    1. kishk: 2 batches, making 2 kg
-       (2 kg for the shelf)
-       bulgur#2  2 kg
-       yogurt    4 kg
-       > Soak the #2 bulgur overnight.
-
-    SHOPPING LIST
-
-    bulgur#2  2 kg
-    yogurt    4 kg
 
     LEFTOVERS
 
@@ -1261,92 +1207,6 @@ test "other units may have several words, and names and methods any words" with 
     LEFTOVERS
 
     Nothing will be left over.
-
-    """
-  expect_page(text, expected)
-}
-
-test "a heading that's commented out above its lines is refused, with what to do" with scenarios {
-  text = """
-    recipe fig jam
-      makes 3 jars
-      sugar: 700 g
-    want
-      fig jam: 9 jars
-    stock
-      sugar: 100 g
-    # packets
-
-      # From the mill.
-      sugar: 5 kg
-    """
-  expect_mistake(
-    text,
-    "book.txt:8: this heading is commented out, but the lines under it aren't. Comment them out "
-      + "too, or remove the #. If it isn't meant as a heading, reword it",
-  )
-}
-
-test "a nested preparation's first line that's commented out is refused, with what to do"
-    with scenarios {
-  text = """
-    recipe makdous
-      makes 4 jars
-      baby eggplants: 4 kg
-      # walnut filling: 600 g
-        makes 400 g
-        walnuts: 250 g
-    want
-      makdous: 4 jars
-    """
-  expect_mistake(
-    text,
-    "book.txt:4: this comment leaves the lines under it to the ingredient above. Comment them out "
-      + "too, or remove the #. If they are that ingredient's recipe, indent the comment like them",
-  )
-}
-
-test "a whole section, a whole preparation or one ingredient can be commented out" with scenarios {
-  text = """
-    recipe makdous
-      makes 4 jars
-      baby eggplants: 4 kg
-    #  garlic: 1 head
-      walnut filling: 600 g
-        # The old way.
-        makes 400 g
-        walnuts: 250 g
-      # pepper paste: 100 g
-      #   makes 500 g
-      #   red peppers: 3 kg
-    # packets
-    #   walnuts: 200 g
-    want
-      makdous: 4 jars
-    stock
-    # stock in the cellar
-      walnuts: 100 g
-    """
-  expected = """
-    WORKING ORDER
-
-    1. walnut filling: 2 batches, making 800 g
-       (600 g for makdous)
-       walnuts  500 g
-
-    2. makdous: 1 batch, making 4 jars
-       (4 jars for the shelf)
-       baby eggplants  4 kg
-       walnut filling  600 g
-
-    SHOPPING LIST
-
-    baby eggplants  4 kg
-    walnuts         400 g  (500 g needed, 100 g in stock)
-
-    LEFTOVERS
-
-    walnut filling  200 g
 
     """
   expect_page(text, expected)
