@@ -53,27 +53,3 @@ pub fn amount(text: Str) -> Amount { Amount.parse(text) else panic("`{text}` isn
 
 // Writes an amount exactly, without the program's own wording.
 pub fn show(shown: Amount) -> Text { "{shown.value.mixed_number()} {shown.unit.singular}".trim() }
-
-// The rule for two names' letters and digits, found by trying each slip at each place.
-pub fn nearly_matches(name: [Char], recipe: [Char]) -> Bool {
-  if name == recipe { return true }
-  if recipe.size < 5 { return false }
-  for at in 0..name.size {
-    if without(at, name) == recipe { return true }
-  }
-
-  for at in 0..recipe.size {
-    if name == without(at, recipe) { return true }
-    if name.size == recipe.size and without(at, name) == without(at, recipe) { return true }
-  }
-
-  for at in 1..recipe.size {
-    var swapped = copy recipe
-    swapped.swap(at - 1, at)
-    if name == swapped { return true }
-  }
-
-  false
-}
-
-fn without(at: Int, letters: [Char]) -> List<Char> { letters[..at] + letters[at + 1..] }

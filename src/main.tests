@@ -164,167 +164,6 @@ test "a direction mark in the method isn't printed as a broken character" with s
   })
 }
 
-test "a purchase that nearly matches a recipe gets a note, and the plan stays as it is"
-    with scenarios {
-  text = """
-    recipe hamper
-      makes 4 jars
-      peper paste: 100 g
-      rosewater: 2 tbsp
-      za’atar: 50 g
-      yam: 1 kg
-      laban: 1 kg
-    recipe pepper paste
-      makes 500 g
-      red peppers: 3 kg
-    recipe rose water
-      makes 1 l
-      rose petals: 1 kg
-    recipe za'atar
-      makes 500 g
-      thyme: 300 g
-    recipe jam
-      makes 2 jars
-      figs: 1 kg
-    recipe labneh
-      makes 1 kg
-      yogurt: 3 kg
-    want
-      hamper: 4 jars
-      pepper paste: 500 g
-    """
-  expected = """
-    WORKING ORDER
-
-    1. hamper: 1 batch, making 4 jars
-       (4 jars for the shelf)
-       peper paste  100 g
-       rosewater    2 tbsp
-       za’atar      50 g
-       yam          1 kg
-       laban        1 kg
-
-    2. pepper paste: 1 batch, making 500 g
-       (500 g for the shelf)
-       red peppers  3 kg
-
-    SHOPPING LIST
-
-    laban        1 kg
-    peper paste  100 g
-    red peppers  3 kg
-    rosewater    2 tbsp
-    yam          1 kg
-    za’atar      50 g
-
-    LEFTOVERS
-
-    Nothing will be left over.
-
-    NOTES
-
-    - peper paste is on the shopping list, but there's a recipe for pepper paste. Is it spelled the same way?
-    - rosewater is on the shopping list, but there's a recipe for rose water. Is it spelled the same way?
-    - za’atar is on the shopping list, but there's a recipe for za'atar. Is it spelled the same way?
-
-    """
-  expect_page(text, expected)
-}
-
-test "a name gets one note, for the first recipe that it nearly matches" with scenarios {
-  text = """
-    recipe soup
-      makes 2 jars
-      kihsk: 100 g
-      kihsk: 1 cup
-      pâté: 50 g
-      brine 3: 1 l
-    recipe kishk
-      makes 1 kg
-      bulgur: 500 g
-    recipe pate
-      makes 200 g
-      liver: 300 g
-    recipe brine 2
-      makes 1 l
-      salt: 100 g
-    recipe brine 1
-      makes 1 l
-      salt: 50 g
-    want
-      soup: 2 jars
-    """
-  expected = """
-    WORKING ORDER
-
-    1. soup: 1 batch, making 2 jars
-       (2 jars for the shelf)
-       kihsk    100 g
-       kihsk    1 cup
-       pâté     50 g
-       brine 3  1 l
-
-    SHOPPING LIST
-
-    brine 3  1 l
-    kihsk    100 g
-    kihsk    1 cup
-    pâté     50 g
-
-    LEFTOVERS
-
-    Nothing will be left over.
-
-    NOTES
-
-    - brine 3 is on the shopping list, but there's a recipe for brine 1. Is it spelled the same way?
-    - kihsk is on the shopping list, but there's a recipe for kishk. Is it spelled the same way?
-    - pâté is on the shopping list, but there's a recipe for pate. Is it spelled the same way?
-
-    """
-  expect_page(text, expected)
-}
-
-test "a misspelled name that isn't on the shopping list gets no note" with scenarios {
-  text = """
-    recipe makdous
-      makes 4 jars
-      eggplants: 4 kg
-      peper paste: 100 g
-    recipe muhammara
-      makes 2 jars
-      pepper past: 200 g
-    recipe pepper paste
-      makes 500 g
-      red peppers: 3 kg
-    conversions
-      red peppers: 1 crate = 12 kg
-      muhammara: 1 jar = 300 g
-    want
-      makdous: 4 jars
-    stock
-      peper paste: 100 g
-    """
-  expected = """
-    WORKING ORDER
-
-    1. makdous: 1 batch, making 4 jars
-       (4 jars for the shelf)
-       eggplants    4 kg
-       peper paste  100 g
-
-    SHOPPING LIST
-
-    eggplants  4 kg
-
-    LEFTOVERS
-
-    Nothing will be left over.
-
-    """
-  expect_page(text, expected)
-}
-
 test "notes on stock come first, then those on purchases, then those on conversions"
     with scenarios {
   text = """

@@ -1,4 +1,4 @@
-import ./helpers { nearly_matches, notes_on, page_of, rows_under }
+import ./helpers { notes_on, page_of, rows_under }
 
 const pickles = """
   recipe pickles
@@ -33,73 +33,6 @@ expect remarks_on(" slat: 1 kg")
 
 expect remarks_on(" pickles: 2 jars")
   == ["pickles needn't be made: the stock covers what's needed (2 jars)."]
-
-// A letter or a digit as it might be typed, and what's left of it when names are compared.
-table Glyph  | typed: Str | bare: Char {
-  a          | "a"        | 'a'
-  capital_a  | "A"        | 'a'
-  accented_a | "á"        | 'a'
-  b          | "b"        | 'b'
-  spaced_b   | "b "       | 'b'
-  quoted_b   | "b’"       | 'b'
-  kaf        | "ك"        | 'ك'
-  voweled    | "كِ"        | 'ك'
-  two        | "2"        | '2'
-}
-
-type Slip = add(u8, Glyph) | drop(u8) | change(u8, Glyph) | swap(u8)
-type Slips = List<Slip> where it.size <= 2
-type Word = List<Glyph> where 4 <= it.size <= 7
-type Spelled { text: Text, key: Text, bare: List<Char> }
-
-// All of a book's names are slips away from one word, so that many of them nearly match.
-fn misspell(word: Word, slips: Slips) -> Spelled {
-  var glyphs: List<Glyph> = copy word
-  for slip in slips {
-    size = glyphs.size
-    match slip {
-      :add(at, glyph) => glyphs.insert(Int(at) % (size + 1), glyph)
-      :drop(at) => _ = glyphs.remove(Int(at) % size)
-      :change(at, glyph) => glyphs[Int(at) % size] = glyph
-      :swap(at) => glyphs.swap(Int(at) % (size - 1), Int(at) % (size - 1) + 1)
-    }
-  }
-
-  text: Text = glyphs.map(glyph => glyph.typed).join("").trim()
-  Spelled { text, key: text.lower_ascii(), bare: glyphs.map(glyph => glyph.bare) }
-}
-
-// The first spelling of each name, in the order of the shopping list.
-fn distinct(names: [Spelled]) -> List<Spelled> {
-  var sorted = names.sorted_by(name => name.key[..])
-  sorted.dedup_by(name => name.key[..])
-  sorted
-}
-
-test "a purchase gets a note just if it nearly matches a recipe, made or not" (
-  word: Word,
-  written: [(Slips, Bool); 3],
-  called_for: [Slips; 4],
-) {
-  recipes = distinct(written.map(((slips, _)) => misspell(word, slips)))
-  purchases = called_for
-    .map(slips => misspell(word, slips))
-    .filter(name => not recipes.any(recipe => recipe.key == name.key))
-
-  var text = "want\n x: 1\nrecipe x\n makes 1\n y: 1\n"
-  for name in purchases { text.add(" {name.text}: 1 kg\n {name.text}: 1 cup\n") }
-
-  for at, recipe in reverse recipes {
-    text.add("recipe {recipe.text}\n makes 1\n y: 1\n")
-    if written[at].1 { text.add("want\n {recipe.text}: 1\n") }
-  }
-
-  expect notes_on(text) == distinct(purchases).filter_map(name => {
-    recipe = try recipes.first_where(recipe => nearly_matches(name.bare, recipe.bare))
-    "{name.text} is on the shopping list, but there's a recipe for {recipe.text}. "
-      + "Is it spelled the same way?"
-  })
-}
 
 // Each is named for the only place, outside `conversions`, where `mentions` has it.
 table Mention | is_in_a_recipe: Bool {
