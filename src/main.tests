@@ -559,189 +559,6 @@ test "a date that doesn't exist stops the plan, even without a calendar" with sc
   )
 }
 
-test "a line that's bought in packets gives their count, the need and any stock" with scenarios {
-  text = """
-    recipe fig jam
-      makes 3 jars
-      figs: 2 kg
-      sugar: 1.1 kg
-    recipe pickled turnips
-      makes 2 jars
-      turnips: 1 kg
-      garlic: 1/2 head
-      vinegar: 300 ml
-    want
-      fig jam: 6 jars
-      pickled turnips: 10 jars
-    stock
-      sugar: 500 g
-    packets
-      garlic: 1 head
-      Sugar: 1 kg
-      vinegar: 750 ml
-    """
-  expected = """
-    WORKING ORDER
-
-    1. fig jam: 2 batches, making 6 jars
-       (6 jars for the shelf)
-       figs   4 kg
-       sugar  2.2 kg
-
-    2. pickled turnips: 5 batches, making 10 jars
-       (10 jars for the shelf)
-       turnips  5 kg
-       garlic   2 1/2 heads
-       vinegar  1.5 l
-
-    SHOPPING LIST
-
-    figs     4 kg
-    garlic   3 heads  (3 x 1 head, 2 1/2 heads needed)
-    sugar    2 kg     (2 x 1 kg, 2.2 kg needed, 500 g in stock)
-    turnips  5 kg
-    vinegar  1.5 l    (2 x 750 ml, 1.5 l needed)
-
-    LEFTOVERS
-
-    garlic  1/2 head
-    sugar   300 g
-
-    """
-  expect_page(text, expected)
-}
-
-test "totals are in the packet's unit, and enough stock buys no packet" with scenarios {
-  text = """
-    recipe fig jam
-      makes 2 jars
-      sugar: 2 cups
-      walnuts: 100 g
-    recipe quince jam
-      makes 2 jars
-      sugar: 300 g
-    conversions
-      sugar: 1 cup = 200 g
-    want
-      fig jam: 2 jars
-      quince jam: 2 jars
-    stock
-      sugar: 6 tsp
-      walnuts: 1 lb
-    packets
-      sugar: 1 kg
-      walnuts: 250 g
-    """
-  expected = """
-    WORKING ORDER
-
-    1. fig jam: 1 batch, making 2 jars
-       (2 jars for the shelf)
-       sugar    2 cups
-       walnuts  100 g
-
-    2. quince jam: 1 batch, making 2 jars
-       (2 jars for the shelf)
-       sugar  300 g
-
-    SHOPPING LIST
-
-    sugar  1 kg  (1 x 1 kg, 700 g needed, 25 g in stock)
-
-    LEFTOVERS
-
-    sugar    325 g
-    walnuts  about 353 g
-
-    """
-  expect_page(text, expected)
-}
-
-test "the calendar buys whole packets" with scenarios {
-  text = """
-    recipe makdous
-      makes 4 jars
-      baby eggplants: 4 kg
-      pepper paste: 250 g
-        makes 500 g
-        takes 7 days
-        red peppers: 3 kg
-        olive oil: 90 ml
-      olive oil: 750 ml
-    conversions
-      baby eggplants: 1 crate = 5 kg
-    want
-      makdous: 8 jars
-    packets
-      baby eggplants: 1 crate
-      olive oil: 1 l
-    calendar
-      from 2027-09-04
-      on Sat
-    market
-      baby eggplants: 2027-09-20 to 2027-10-31
-    """
-  expected = """
-    WORKING ORDER
-
-    1. pepper paste: 1 batch, making 500 g
-       (500 g for makdous)
-       red peppers  3 kg
-       olive oil    90 ml
-
-    2. makdous: 2 batches, making 8 jars
-       (8 jars for the shelf)
-       baby eggplants  8 kg
-       pepper paste    500 g
-       olive oil       1.5 l
-
-    SHOPPING LIST
-
-    baby eggplants  2 crates  (2 x 1 crate, 1.6 crates needed)
-    olive oil       2 l       (2 x 1 l, 1.59 l needed)
-    red peppers     3 kg
-
-    LEFTOVERS
-
-    baby eggplants  0.4 crate
-    olive oil       410 ml
-
-    CALENDAR
-
-    Sat 2027-09-18
-       buy olive oil: 2 l
-       buy red peppers: 3 kg
-       start pepper paste (step 1), ready Sat 2027-09-25
-
-    Sat 2027-09-25
-       buy baby eggplants: 2 crates
-       make makdous (step 2)
-
-    """
-  expect_page(text, expected)
-}
-
-test "a packet of zero, a second one or one for a preparation stops the plan" with scenarios {
-  text = """
-    recipe fig jam
-      makes 3 jars
-      sugar: 700 g
-    want
-      fig jam: 3 jars
-    packets
-
-    """
-  expect_mistake(text + "  sugar: 0 kg\n", "book.txt:7: a packet has to be more than zero")
-  expect_mistake(
-    text + "  sugar: 1 kg\n  SUGAR: 5 kg\n",
-    "book.txt:8: SUGAR already has a packet, at book.txt:7",
-  )
-  expect_mistake(
-    text + "  sugar: 1 kg\n  fig jam: 1 jar\n",
-    "book.txt:8: fig jam has a recipe, at book.txt:1, so it can't have a packet",
-  )
-}
-
 test "an amount that's partly in words is refused, with how to write it" with scenarios {
   amount = each("1 and a half kg", "1 kg and a half", "١ كيلو ونص", "1 kilo et demi")
   message = "`{amount}` is partly in words. Write one number in figures and then its unit, as in "

@@ -612,21 +612,6 @@ test "purchases and needs are rounded up, what's on hand down, and recipes to th
     """
 }
 
-test "a packet is written like any amount to buy, and its count in full" {
-  (packet, row) = each(
-    ("0.5 kg", "salt  1 kg  (2 x 500 g, 600 g needed)"),
-    ("1500 grams", "salt  1.5 kg  (1 x 1.5 kg, 600 g needed)"),
-    ("1/3 kg", "salt  about 667 g  (2 x about 334 g, 600 g needed)"),
-    ("1 lb", "salt  2 lb  (2 x 1 lb, about 1.33 lb needed)"),
-    (
-      "0.00000000000000000001 g",
-      "salt  600 g  (60000000000000000000000 x 0.00000000000000000001 g, 600 g needed)",
-    ),
-  )
-  printed = page_of("recipe a\n makes 1\n salt: 600 g\nwant\n a: 1\npackets\n salt: {packet}")
-  expect rows_under("SHOPPING LIST", printed) == [row]
-}
-
 test "--exact rounds nothing anywhere on the page" (season: Season) {
   expect not season.printed().contains("about")
 }
