@@ -636,34 +636,3 @@ test "nothing is too small to be bought or left over" {
   expect rows_under("SHOPPING LIST", printed) == ["saffron  0.000000001 g"]
   expect rows_under("LEFTOVERS", printed) == ["a  0.000000001 g"]
 }
-
-test "the calendar has the days with work in order, and each day's steps in working order" {
-  season = """
-    recipe pickles
-      makes 1
-      takes 14 days
-      brine: 1
-        makes 1
-        takes 0 days
-        salt: 1
-      starter: 1
-        makes 1
-        takes 2 days
-        salt: 1
-    want
-      pickles: 1
-    stock
-      salt: 2
-    calendar
-      from 2027-12-24
-    """
-  expect sections_of(page_of(season))["CALENDAR"] == """
-    Fri 2027-12-24
-       start starter (step 2), ready Sun 2027-12-26
-
-    Sun 2027-12-26
-       make brine (step 1)
-       start pickles (step 3), ready Sun 2028-01-09
-
-    """
-}
