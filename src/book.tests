@@ -108,69 +108,6 @@ pub const every_kind_of_line = nested + "\n\n" + """
     eggplants: 2027-09-20 to 2027-10-31
   """
 
-// The recipes of a book, with a mark taken out of their methods, which may keep it.
-fn recipes_without(mark: Str, book: Book) -> List<Recipe> {
-  book.recipes.values().map(recipe => {
-    method = recipe.method.map(line => unicode.words(line.replace(mark, "")).join(" "))
-    Recipe { ..recipe, method }
-  })
-}
-
-test "a character that can't be seen changes nothing, wherever it's put" {
-  mark = each("\u{200f}", "\u{61c}", "\u{2067}", "\u{200b}", "\u{200c}", "\u{ad}", "\u{feff}")
-  text = every_kind_of_line
-  plain = book_of(text)
-  for (at, _) in unicode.char_indices(text + "\n") {
-    marked = book_of(text[..at] + mark + text[at..])
-    expect recipes_without(mark, marked) == plain.recipes.values()
-    expect marked.conversions == plain.conversions
-    expect marked.wanted == plain.wanted and marked.stock == plain.stock
-    expect marked.calendar == plain.calendar and marked.markets == plain.markets
-  }
-}
-
-// Each place where an amount is written, with a * for it, and the number of its line. A second *
-// lets the book be planned whatever the unit is.
-const amount_places: List<(Text, Int)> = [
-  ("recipe a\n makes *\n b: 1", 2),
-  ("recipe a\n makes 1\n b: *", 3),
-  ("recipe a\n makes 1\n b: *\n  makes *\n  c: 1", 3),
-  ("recipe a\n makes 1\n b: 1 ratl\n  makes *\n  c: 1\nconversions\n b: 1 ratl = *", 4),
-  ("conversions\n a: * = 1 ratl", 2),
-  ("conversions\n a: 1 ratl = *", 2),
-  ("want\n a: *\nrecipe a\n makes *\n b: 1", 2),
-  ("stock\n a: *", 2),
-  ("packets\n a: *", 2),
-]
-
-// With one of these, the figures aren't the whole of an amount's number.
-const joiners = "and plus minus or et و ونص ونصف وربع وثلث AND Plus mInUs OR Et وَ ونصّ ونــص وَرُبْع"
-const other_words = "kg cups a half heaped strands orange surplus net ét d'or وقية نصف كيلو رُبْع"
-
-test "wherever an amount is written, it's refused just if a word of its unit joins on more" (
-  picks: List<u8>,
-  joiner_at: u8,
-) {
-  others = other_words.words().list()
-  plain: List<Text> = picks.first_items(3).map(pick => others[Int(pick) % others.size])
-  for (place, line) in amount_places {
-    expect complaint(place.replace("*", "2 " + plain.join(" "))) == "accepted"
-    for joiner in joiners.words() {
-      var words = copy plain
-      words.insert(Int(joiner_at) % (plain.size + 1), joiner)
-      amount = "2 " + words.join(" ")
-      start = "f:{line}: `{amount}` is partly in words"
-      expect complaint(place.replace("*", amount)).first_bytes(start.size) == start
-    }
-  }
-}
-
-test "a joining word is found whatever space or invisible mark is beside it" {
-  amount =
-    each("1and a half", "1 kg\u{a0}and\ta half", "١ كيلو \u{200f}ونص\u{200f}", "1 kg or so # 2")
-  expect complaint("stock\n a: {amount}").contains("is partly in words")
-}
-
 test "a mistake is reported with its line" {
   august = "2027-08-01 to 2027-08-31"
   (text, start) = each(

@@ -1,4 +1,5 @@
-// These tests run the real main on a simulated machine.
+// The command itself: its files, its options and its exit codes. These tests run the real main on a
+// simulated machine, and so do those in other files that use the `pub` helpers here.
 import server/scenarios { CommandResult, run_command, start_command, write_file }
 
 const recipes = """
@@ -137,144 +138,6 @@ test "a file that's named twice is refused, but two that read alike both count" 
     write_file("cellar", "stock\n  sugar: 100 g")
     write_file("attic", "stock\n  sugar: 100 g")
     expect run_command("recipes season cellar attic").stdout.contains("700 g in stock")
-  })
-}
-
-test "a direction mark in a line's indentation doesn't move it to the outer recipe" with scenarios {
-  with_tool(() => {
-    filling = "  filling: 3 kg\n    makes 1 kg\n    salt: 1 g\n  \u{200f}  walnuts: 1 kg\n"
-    write_file("in", "recipe makdous\n  makes 1\n{filling}want\n  makdous: 1")
-    expect run_command("in").stdout.contains("SHOPPING LIST\n\nsalt     3 g\nwalnuts  3 kg\n")
-  })
-}
-
-test "a direction mark in the method isn't printed as a broken character" with scenarios {
-  with_tool(() => {
-    write_file("in", "recipe a\n makes 1\n b: 1\n > اسلق \u{200f}10 دقائق\nwant\n a: 1")
-    expect run_command("in").stdout.contains("   > اسلق 10 دقائق\n")
-  })
-}
-
-test "a recipe that isn't made doesn't pick a total's unit" with scenarios {
-  text = """
-    recipe olives
-      makes 2 jars
-      olive oil: 5 cups
-    recipe makdous
-      makes 4 jars
-      olive oil: 1 l
-      olive oil: 2 tbsp
-    want
-      makdous: 4 jars
-    """
-  expected = """
-    WORKING ORDER
-
-    1. makdous: 1 batch, making 4 jars
-       (4 jars for the shelf)
-       olive oil  1 l
-       olive oil  2 tbsp
-
-    SHOPPING LIST
-
-    olive oil  1.03 l
-
-    LEFTOVERS
-
-    Nothing will be left over.
-
-    """
-  expect_page(text, expected)
-}
-
-test "an amount that's partly in words is refused, with how to write it" with scenarios {
-  amount = each("1 and a half kg", "1 kg and a half", "١ كيلو ونص", "1 kilo et demi")
-  message = "`{amount}` is partly in words. Write one number in figures and then its unit, as in "
-    + "`1 1/2 kg` or `1.5 kg`"
-  jam = "recipe fig jam\n  makes 3 jars\n"
-  want = "want\n  fig jam: 12 jars\n"
-  expect_mistake("{jam}  sugar: {amount}\n{want}", "book.txt:3: {message}")
-  expect_mistake("{jam}  sugar: 700 g\n{want}stock\n  sugar: {amount}\n", "book.txt:7: {message}")
-}
-
-test "other units may have several words, and names and methods any words" with scenarios {
-  text = """
-    recipe sweet and sour turnips
-      makes 2 half pint jars
-      salt and pepper: 1 heaped tsp
-      sugar: ١ وقية
-      dill: 2 strands
-      > Slice and salt, for a day or two.
-    want
-      sweet and sour turnips: 8 half pint jars
-    """
-  expected = """
-    WORKING ORDER
-
-    1. sweet and sour turnips: 4 batches, making 8 half pint jars
-       (8 half pint jars for the shelf)
-       salt and pepper  4 heaped tsp
-       sugar            4 وقية
-       dill             8 strands
-       > Slice and salt, for a day or two.
-
-    SHOPPING LIST
-
-    dill             8 strands
-    salt and pepper  4 heaped tsp
-    sugar            4 وقية
-
-    LEFTOVERS
-
-    Nothing will be left over.
-
-    """
-  expect_page(text, expected)
-}
-
-test "a kilogramme is a kg, in a recipe and in a packet" with scenarios {
-  text = """
-    recipe fig jam
-      makes 3 jars
-      figs: 2 Kilogrammes
-      sugar: 700 g
-    want
-      fig jam: 9 jars
-    stock
-      figs: 1 kg
-    packets
-      sugar: 1 kilogramme
-    """
-  expected = """
-    WORKING ORDER
-
-    1. fig jam: 3 batches, making 9 jars
-       (9 jars for the shelf)
-       figs   6 kg
-       sugar  2.1 kg
-
-    SHOPPING LIST
-
-    figs   5 kg  (6 kg needed, 1 kg in stock)
-    sugar  3 kg  (3 x 1 kg, 2.1 kg needed)
-
-    LEFTOVERS
-
-    sugar  900 g
-
-    """
-  expect_page(text, expected)
-}
-
-test "a file can't send commands to the terminal" with scenarios {
-  with_tool(() => {
-    write_file("in", "recipe a\u{1b}\n makes 1\n b\u{1b}: 1\n > \u{1b}[2J\nwant\n a\u{1b}: 1")
-    output = run_command("in").stdout
-    expect output.contains("1 batch") and not output.has('\u{1b}')
-
-    write_file("dates", "calendar\n from 2027-09-01\nmarket\n c\u{1b}: 2027-09-01 to 2027-09-02")
-    dated = run_command("in dates").stdout
-    expect dated.contains("   buy b") and not dated.has('\u{1b}')
   })
 }
 

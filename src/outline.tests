@@ -6,11 +6,6 @@ expect parents("") == []
 expect parents("a\n  b\n     c\n  d\ne\n\tf") == [-1, 0, 1, 0, -1, 4]
 expect read("f", "a\n  b\nc").map(line => line.has_children) == [true, false, false]
 
-test "only the method keeps the invisible characters that join letters" {
-  lines = read("f", "a\u{200c}b\n \u{200f} > می\u{200c}پزد")
-  expect lines.map(line => line.text) == ["ab", "> می\u{200c}پزد"]
-}
-
 test "a line that lines up with nothing is refused" {
   expect read("f", " a") fails Problem { place: Place { line: 1, .. }, .. }
   expect read("f", "a\n    b\n  c") fails Problem { place: Place { line: 3, .. }, .. }

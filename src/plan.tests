@@ -1,4 +1,6 @@
+import server/scenarios
 import ./helpers { page_of, plan_of, sections_of, show }
+import ./main { expect_page }
 
 fn steps_of(text: Str) -> List<Text> {
   plan_of(text).steps.map(step => {
@@ -96,6 +98,38 @@ test "a packet counts just for what converts to its unit" {
   in_tins = text + "conversions\n oil: 1 tin = 4 l\n"
   expect balances_of(in_tins)[1..] == ["oil (tin) 1/4, 0, 1, 3/4", loose[1]]
   expect balances_of(in_tins + " oil: 1 l = 920 g")[1..] == ["oil (tin) 5/16, 0, 1, 11/16"]
+}
+
+test "a recipe that isn't made doesn't pick a total's unit" with scenarios {
+  text = """
+    recipe olives
+      makes 2 jars
+      olive oil: 5 cups
+    recipe makdous
+      makes 4 jars
+      olive oil: 1 l
+      olive oil: 2 tbsp
+    want
+      makdous: 4 jars
+    """
+  expected = """
+    WORKING ORDER
+
+    1. makdous: 1 batch, making 4 jars
+       (4 jars for the shelf)
+       olive oil  1 l
+       olive oil  2 tbsp
+
+    SHOPPING LIST
+
+    olive oil  1.03 l
+
+    LEFTOVERS
+
+    Nothing will be left over.
+
+    """
+  expect_page(text, expected)
 }
 
 test "a recipe that isn't made doesn't settle a tie, by pulling another forward in the order" {

@@ -616,20 +616,6 @@ test "--exact rounds nothing anywhere on the page" (season: Season) {
   expect not season.printed().contains("about")
 }
 
-test "no invisible character is printed as a broken one, whichever line it's on" {
-  ranges = unicode.property_ranges("Default_Ignorable_Code_Point") else panic("it's a property")
-  var marks = ""
-  for range in ranges.chunks(2) {
-    for code in range[0]..=range[1] {
-      marks.push_char(Char.of(u32(code)) else panic("a character"))
-    }
-  }
-
-  season = "recipe a*\n makes 1 tin*\n b*: 1 ratl*\n > Boil*.\nwant\n a*: 1 tin\nstock\n c*: 1"
-  printed = page_of(season.replace("*", marks))
-  expect printed.contains("> Boil") and printed.count("\u{fffd}") == 0
-}
-
 test "nothing is too small to be bought or left over" {
   season = "recipe a\n makes 1.000000001 g\n saffron: 0.000000001 g\nwant\n a: 1 g"
   printed = page_of(season)

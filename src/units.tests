@@ -1,4 +1,6 @@
+import server/scenarios
 import ./amount { Amount }
+import ./main { expect_page }
 
 fn unit(name: Str) -> Unit { Unit.named(unicode.words(name)) }
 
@@ -78,3 +80,37 @@ test "words that only resemble a standard unit are a measure of their own" {
 }
 
 expect unit("").measure is :count
+
+test "a kilogramme is a kg, in a recipe and in a packet" with scenarios {
+  text = """
+    recipe fig jam
+      makes 3 jars
+      figs: 2 Kilogrammes
+      sugar: 700 g
+    want
+      fig jam: 9 jars
+    stock
+      figs: 1 kg
+    packets
+      sugar: 1 kilogramme
+    """
+  expected = """
+    WORKING ORDER
+
+    1. fig jam: 3 batches, making 9 jars
+       (9 jars for the shelf)
+       figs   6 kg
+       sugar  2.1 kg
+
+    SHOPPING LIST
+
+    figs   5 kg  (6 kg needed, 1 kg in stock)
+    sugar  3 kg  (3 x 1 kg, 2.1 kg needed)
+
+    LEFTOVERS
+
+    sugar  900 g
+
+    """
+  expect_page(text, expected)
+}
