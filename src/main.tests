@@ -76,23 +76,6 @@ test "prints the working order, the shopping list and the leftovers" with scenar
   })
 }
 
-test "the shopping list is rounded up" with scenarios {
-  with_tool(() => {
-    write_file("in", "recipe a\n makes 1\n salt: 1/3 kg\nwant\n a: 1")
-    output = run_command("in").stdout
-    expect output.contains("   salt  about 333 g\n")
-    expect output.contains("SHOPPING LIST\n\nsalt  about 334 g\n")
-  })
-}
-
-test "with nothing wanted, there's nothing to do" with scenarios {
-  expected = "WORKING ORDER\n\nNothing to prepare.\n\nSHOPPING LIST\n\nNothing to buy.\n\n"
-    + "LEFTOVERS\n\nNothing will be left over.\n"
-  with_tool(() => {
-    expect run_command("recipes") == CommandResult { stdout: expected }
-  })
-}
-
 test "a mistake prints its place, and no plan" with scenarios {
   with_tool(() => {
     expect run_command("season")

@@ -2,6 +2,9 @@
 import server/scenarios
 import ./helpers { page_of, rows_under }
 import ./main { expect_mistake, expect_page }
+import ./calendar_model { Dates }
+import ./page_reader { add_row, lower_rows, number }
+import ./season_model { Pantry, Season }
 
 test "a line that's bought in packets gives their count, the need and any stock" with scenarios {
   text = """
@@ -199,4 +202,38 @@ test "a packet of zero, a second one or one for a preparation stops the plan" wi
     text + "  sugar: 1 kg\n  fig jam: 1 jar\n",
     "book.txt:8: fig jam has a recipe, at book.txt:1, so it can't have a packet",
   )
+}
+
+test "a line is its count of packets, in their unit, just if a packet counts for it" (
+  season: Season,
+) {
+  for row in lower_rows("SHOPPING LIST", page_of(season.text(), :exact)) {
+    var listed = Pantry {}, in_packets = Pantry {}
+    add_row(edit listed, row, 1)
+    (figure, reason) = row.cut('(')
+    packet = season.packet_for(listed.shelves.keys()[0]) else {
+      expect not row.contains(" x ")
+      continue
+    }
+
+    (count, some(rest)) = (reason else "").cut_text(" x ") else panic("no count: {row}")
+    name = figure.cut(' ').0
+    add_row(edit in_packets, "{name} {rest.cut(',').0}", number(count))
+    expect in_packets.shelves.values() == [number(count) * packet.twelfths()]
+    expect listed == in_packets
+    expect figure.trim().trim_suffix("s").ends_with(" {packet.scoop.name}")
+  }
+}
+
+test "packets change neither the working order nor a step's day" (season: Season, dates: Dates) {
+  expect work_in(season, dates) == work_in(season.without_packets(), dates)
+}
+
+fn work_in(season: Season, dates: Dates) -> List<Text> {
+  steps = lower_rows("WORKING ORDER", page_of(season.text(), :exact))
+  printed = page_of(dates.added_to(season), :exact) catch problem {
+    return steps + [problem.text()]
+  }
+
+  steps + lower_rows("CALENDAR", printed).filter(row => not row.starts_with("   buy "))
 }

@@ -1,6 +1,8 @@
 import server/scenarios
 import ./helpers { page_of, plan_of, sections_of, show }
 import ./main { expect_page }
+import ./page_reader { add_row, lower_rows, number }
+import ./season_model { Answer, Pantry, Season }
 
 fn steps_of(text: Str) -> List<Text> {
   plan_of(text).steps.map(step => {
@@ -17,7 +19,7 @@ fn balances_of(text: Str) -> List<Text> {
   })
 }
 
-const season = """
+const makdous = """
   recipe makdous
     makes 4 jars
     filling: 600 g
@@ -36,14 +38,14 @@ const season = """
   """
 
 test "a shared preparation is pooled across depths and units" {
-  expect steps_of(season) == [
+  expect steps_of(makdous) == [
     "2 x paste = 1 kg from 6 kg",
     "3 x filling = 1200 g from 750 g, 300 g",
     "2 x makdous = 8 jar from 1200 g",
   ]
-  expect plan_of(season).steps[0].shares.map(s => "{s.user else "shelf"} {show(s.amount)}")
+  expect plan_of(makdous).steps[0].shares.map(s => "{s.user else "shelf"} {show(s.amount)}")
     == ["shelf 2 jar", "filling 300 g"]
-  expect balances_of(season) == [
+  expect balances_of(makdous) == [
     "filling (g) 1200, 0, 0, 0",
     "makdous (jar) 6, 0, 0, 2",
     "paste (kg) 9/10, 0, 0, 1/10",
@@ -53,7 +55,7 @@ test "a shared preparation is pooled across depths and units" {
 }
 
 test "stock at any depth saves the work below it" {
-  stocked = season + "stock\n makdous: 2 jars\n paste: 1 jar\n paste: 0.5 kg\n walnuts: 1 kg"
+  stocked = makdous + "stock\n makdous: 2 jars\n paste: 1 jar\n paste: 0.5 kg\n walnuts: 1 kg"
   expect steps_of(stocked)
     == ["2 x filling = 800 g from 500 g, 200 g", "1 x makdous = 4 jar from 600 g"]
   expect balances_of(stocked)[2..]
@@ -68,8 +70,8 @@ test "thirds and tenths add up exactly, so they cost no extra batch" {
 }
 
 test "a recipe that isn't made has no share in a preparation" {
-  spare = season + "recipe dip\n makes 1\n paste: 50 g\nwant\n paste: 0 g"
-  expect plan_of(spare).steps[0].shares == plan_of(season).steps[0].shares
+  spare = makdous + "recipe dip\n makes 1\n paste: 50 g\nwant\n paste: 0 g"
+  expect plan_of(spare).steps[0].shares == plan_of(makdous).steps[0].shares
 }
 
 test "things are listed by name, whatever their case" {
@@ -202,4 +204,42 @@ test "the unit is that of the first largest use in one batch of what's made" (ca
   if pours.is_empty() { return }
   largest = pours.sorted_by(pour => -pour.ml)[0]
   expect balances_of(book_text(cards, only_made: false))[0].starts_with("oil ({largest.unit})")
+}
+
+// The rest is about generated seasons.
+
+test "the printed plan matches the model" (season: Season) {
+  printed = page_of(season.text(), :exact)
+  var answer = Answer {}
+  for row in lower_rows("WORKING ORDER", printed) {
+    if row.starts_with(" ") { continue }
+    words = row.words().list()
+    answer.batches[words[1].trim_suffix(":")] = number(words[2])
+  }
+
+  for row in lower_rows("SHOPPING LIST", printed) { add_row(edit answer.bought, row, 1) }
+  for row in lower_rows("LEFTOVERS", printed) { add_row(edit answer.left, row, 1) }
+
+  expect answer == season.model()
+}
+
+test "a cook who follows the page never runs short, and ends with its leftovers" (season: Season) {
+  printed = page_of(season.text(), :exact)
+  var pantry = season.pantry()
+  for row in lower_rows("SHOPPING LIST", printed) { add_row(edit pantry, row, 1) }
+
+  for row in lower_rows("WORKING ORDER", printed) {
+    if row.cut_text(", making ") is (heading, some(made)) {
+      add_row(edit pantry, "{heading.words().list()[1].trim_suffix(":")} {made}", 1)
+    } else if not row.trim().starts_with("(") {
+      add_row(edit pantry, row, -1)
+    }
+
+    expect pantry.shelves.all((_, held) => held > 0)
+  }
+
+  pantry.set_aside_wanted(season)
+  for row in lower_rows("LEFTOVERS", printed) { add_row(edit pantry, row, -1) }
+
+  expect pantry == Pantry {}
 }

@@ -1,4 +1,8 @@
-import ./helpers { book_of, complaint }
+import ./helpers { book_of, complaint, page_of, sections_of }
+import ./calendar_model { Dates, Diary, Workday, heading_of, horizon, variations }
+import ./page_reader { add_row, lower_rows, steps_on, workdays_on }
+import ./season_model { Pantry, Season, Thing, thing_named }
+import ./wording { Style }
 
 // 2027-09-01 is a Wednesday.
 const september = "calendar\n from 2027-09-01\n"
@@ -86,4 +90,96 @@ test "nothing can be ready after 9999-12-31" {
 test "a recipe that isn't made may take forever" {
   spare = "recipe wine\n makes 1\n takes 99999999999999999999 days\n paste: 1 g\n"
   expect spans_in(makdous + spare + september) == spans_in(makdous + september)
+}
+
+// The rest is about generated calendars.
+
+test "the printed calendar matches the model" (season: Season, dates: Dates, seed: u64) {
+  for (varied, its_dates) in variations(season, dates, seed) {
+    compare_with_model(varied, its_dates)
+  }
+}
+
+fn compare_with_model(season: Season, dates: Dates) {
+  var diary = Diary(season, dates, steps_on(page_of(season.text(), :exact)))
+  missed = diary.pick_days()
+  printed = page_of(dates.added_to(season), :exact) catch problem {
+    step = missed else panic("refused: {problem.text()}")
+    start = diary.starts[step]
+    stall = [dates.salt, dates.oil][problem.place.line - 2] else panic("it's a market's line")
+    expect stall.last() < start and diary.stalls(step).has(stall)
+    expect problem.message.lower_ascii()
+      .starts_with("{step.name} can't start before {heading_of(start)}")
+    return
+  }
+
+  expect missed is none
+  expect workdays_on(printed) == diary.workdays()
+}
+
+test "a cook who follows the calendar never lacks anything, and buys just the list" (
+  season: Season,
+  dates: Dates,
+  seed: u64,
+) {
+  for (varied, its_dates) in variations(season, dates, seed) { follow_calendar(varied, its_dates) }
+}
+
+fn follow_calendar(season: Season, dates: Dates) {
+  printed = page_of(dates.added_to(season), :exact) catch _ { return }
+  workdays = workdays_on(printed)
+  batches = season.model().batches
+  var pantry = season.pantry(), to_buy = Pantry {}
+  var arrivals = List.filled(horizon, List<Thing>())
+  for row in lower_rows("SHOPPING LIST", printed) { add_row(edit to_buy, row, 1) }
+
+  for day in 0..horizon {
+    today = heading_of(day)
+    workday = workdays.first_where(each_day => each_day.heading == today)
+      else Workday { heading: today }
+    for shelf, amount in workday.bought.shelves {
+      if dates.stall(thing_named(shelf.cut(' ').0)) is some(stall) {
+        expect stall.first() <= day <= stall.last()
+      }
+
+      if season.packet_for(shelf) is some(packet) { expect amount % packet.twelfths() == 0 }
+      pantry.shelves.get_or_insert(shelf, 0) += amount
+      to_buy.shelves[shelf] -= amount
+    }
+
+    for step in arrivals[day] { pantry.add_item(season.yield_of(step), batches[step.name]) }
+
+    for task in workday.tasks {
+      expect dates.works(day)
+      step = thing_named(task.words().list()[1])
+      for item in season.ingredients(step) { pantry.add_item(item, -batches[step.name]) }
+
+      expect pantry.shelves.all((_, held) => held > 0)
+      wait = dates.takes[Int(step)]
+      if wait == 0 {
+        pantry.add_item(season.yield_of(step), batches[step.name])
+      } else {
+        arrivals[day + wait].push(step)
+      }
+    }
+  }
+
+  pantry.set_aside_wanted(season)
+  for row in lower_rows("LEFTOVERS", printed) { add_row(edit pantry, row, -1) }
+
+  expect pantry == Pantry {} and to_buy.shelves.all((_, amount) => amount == 0)
+}
+
+test "dates change nothing on the page but its calendar" (season: Season, dates: Dates) {
+  style = each(Style.all)
+  printed = page_of(dates.added_to(season), style) catch _ { return }
+  var sections = sections_of(printed)
+  expect sections.swap_remove("CALENDAR") is not none
+
+  // Oil's market may be for a name that no recipe mentions.
+  notes = (sections.swap_remove("NOTES") else "").lines()
+    .filter(note => not note.contains("has market dates"))
+    .map(note => "{note}\n")
+  if not notes.is_empty() { sections["NOTES"] = notes.join("") }
+  expect sections == sections_of(page_of(season.text(), style))
 }
