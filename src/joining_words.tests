@@ -84,6 +84,11 @@ test "wherever an amount is written, it's refused just if a word of its unit joi
   }
 }
 
+test "a joining word is named as the fault even if the rest isn't an amount either" {
+  amount = each("1 and 1/2 kg", "1,5 kg or so", "one and a half kg")
+  expect complaint("stock\n a: {amount}").starts_with("f:2: `{amount}` is partly in words")
+}
+
 test "a joining word is found whatever space or invisible mark is beside it" {
   amount =
     each("1and a half", "1 kg\u{a0}and\ta half", "١ كيلو \u{200f}ونص\u{200f}", "1 kg or so # 2")

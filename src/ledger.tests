@@ -1,4 +1,6 @@
+import server/scenarios
 import ./helpers { book_of }
+import ./main { expect_mistake }
 
 fn summary(text: Str) -> List<Text> {
   accounts = accounts_of(book_of(text)) catch problem { return [problem.text()] }
@@ -60,3 +62,41 @@ expect summary(pickles + "want\n pickels: 1 jar") == ["f:12: there's no recipe f
 
 expect summary("conversions\n oil: 1 l = 920 g\n oil: 1 l = 1 kg")
   == ["f:3: this disagrees with the units' sizes or an earlier conversion for oil"]
+
+test "another ingredient's conversion doesn't help a preparation" with scenarios {
+  text = """
+    recipe makdous
+      makes 4 jars
+      pepper paste: 1 cup
+    recipe pepper paste
+      makes 500 g
+      red peppers: 3 kg
+    conversions
+      olive oil: 1 l = 920 g
+    want
+      makdous: 4 jars
+    """
+  expect_mistake(
+    text,
+    "book.txt:3: pepper paste is measured in cups here, but in g in its recipe. "
+      + "Add `pepper paste: 1 cup = ? g` under `conversions`.",
+  )
+}
+
+test "a conversion that disagrees with a chain of earlier ones is refused" with scenarios {
+  text = """
+    recipe olives
+      makes 1 jar
+      olive oil: 1 cup
+    conversions
+      olive oil: 1 l = 920 g
+      olive oil: 1 tin = 4 l
+      olive oil: 1 tin = 4 kg
+    want
+      olives: 1 jar
+    """
+  expect_mistake(
+    text,
+    "book.txt:7: this disagrees with the units' sizes or an earlier conversion for olive oil",
+  )
+}

@@ -124,6 +124,18 @@ test "a file that's named twice is refused, but two that read alike both count" 
   })
 }
 
+test "a lone file that's named twice is refused too" with scenarios {
+  with_tool(() => {
+    write_file(
+      "fall.txt",
+      "recipe fig jam\n  makes 2 jars\n  sugar: 700 g\nwant\n  fig jam: 2 jars\n"
+        + "stock\n  sugar: 500 g\n",
+    )
+    expect run_command("fall.txt ./fall.txt")
+      == CommandResult { exit_code: 2, stderr: "mouneh: ./fall.txt: this file is named twice\n" }
+  })
+}
+
 test "a reader that goes away ends the tool with 141" with scenarios {
   with_tool(() => {
     process = start_command("recipes season")

@@ -1,4 +1,6 @@
+import server/scenarios
 import ./helpers { book_of }
+import ./main { expect_mistake }
 
 // Each pair is a recipe's name and its ingredients.
 fn order_of(recipes: [(Str, Str)]) -> Text {
@@ -37,4 +39,21 @@ test "a recipe that leads back to itself is refused" {
   expect order_of([("laban", "milk laban")]) == "f:1: laban calls for itself: laban -> laban"
   expect order_of([("a", "b"), ("b", "c"), ("c", "d"), ("d", "b")])
     == "f:4: b calls for itself: b -> c -> d -> b"
+}
+
+test "a recipe can't lead back to itself, even with some in stock" with scenarios {
+  text = """
+    recipe kishk
+      makes 1 kg
+      laban: 2 kg
+    recipe laban
+      makes 2 kg
+      milk: 2 l
+      laban: 100 g
+    want
+      kishk: 1 kg
+    stock
+      laban: 500 g
+    """
+  expect_mistake(text, "book.txt:4: laban calls for itself: laban -> laban")
 }

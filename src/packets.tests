@@ -183,6 +183,79 @@ test "the calendar buys whole packets" with scenarios {
   expect_page(text, expected)
 }
 
+test "the rest of a fresh packet keeps, and another is bought when it runs out" with scenarios {
+  text = """
+    recipe fig jam
+      makes 2 jars
+      figs: 1 kg
+    recipe fig paste
+      makes 2 jars
+      figs: 2 kg
+      walnuts: 200 g
+    recipe stuffed figs
+      makes 2 jars
+      figs: 4 kg
+      almonds: 300 g
+    want
+      fig jam: 2 jars
+      fig paste: 2 jars
+      stuffed figs: 2 jars
+    packets
+      figs: 5 kg
+    calendar
+      from 2027-09-04
+      on Sat
+    market
+      figs: 2027-08-01 to 2027-10-31
+      walnuts: 2027-09-15 to 2027-11-30
+      almonds: 2027-10-01 to 2027-11-30
+    """
+  expected = """
+    WORKING ORDER
+
+    1. fig jam: 1 batch, making 2 jars
+       (2 jars for the shelf)
+       figs  1 kg
+
+    2. fig paste: 1 batch, making 2 jars
+       (2 jars for the shelf)
+       figs     2 kg
+       walnuts  200 g
+
+    3. stuffed figs: 1 batch, making 2 jars
+       (2 jars for the shelf)
+       figs     4 kg
+       almonds  300 g
+
+    SHOPPING LIST
+
+    almonds  300 g
+    figs     10 kg  (2 x 5 kg, 7 kg needed)
+    walnuts  200 g
+
+    LEFTOVERS
+
+    figs  3 kg
+
+    CALENDAR
+
+    Sat 2027-09-04
+       buy figs: 5 kg
+       make fig jam (step 1)
+
+    Sat 2027-09-18
+       buy walnuts: 200 g
+       make fig paste (step 2)
+
+    Sat 2027-10-02
+       buy almonds: 300 g
+       buy figs: 5 kg
+       make stuffed figs (step 3)
+
+    """
+  expect_page(text, expected)
+}
+
 test "a packet of zero, a second one or one for a preparation stops the plan" with scenarios {
   text = """
     recipe fig jam

@@ -54,6 +54,55 @@ test "a shared preparation is pooled across depths and units" {
   ]
 }
 
+test "demand is pooled through a chain of conversions, and repeated wants add up" with scenarios {
+  text = """
+    recipe makdous
+      makes 4 jars
+      baby eggplants: ٤ kg
+      pepper paste: 1½ tbsp
+    recipe muhammara
+      makes 2 jars
+      pepper paste: 1/3 jar
+    recipe pepper paste
+      makes 500 g
+      red peppers: 3 kg
+    conversions
+      pepper paste: 1 jar = 1 cup
+      pepper paste: 1 cup = 288 g
+    want
+      makdous: 5 jars
+      makdous: 3 jars
+      muhammara: 6 jars
+    """
+  expected = """
+    WORKING ORDER
+
+    1. pepper paste: 1 batch, making 500 g
+       (3 tbsp for makdous, 1 jar for muhammara)
+       red peppers  3 kg
+
+    2. makdous: 2 batches, making 8 jars
+       (5 jars for the shelf, 3 jars for the shelf)
+       baby eggplants  8 kg
+       pepper paste    3 tbsp
+
+    3. muhammara: 3 batches, making 6 jars
+       (6 jars for the shelf)
+       pepper paste  1 jar
+
+    SHOPPING LIST
+
+    baby eggplants  8 kg
+    red peppers     3 kg
+
+    LEFTOVERS
+
+    pepper paste  158 g
+
+    """
+  expect_page(text, expected)
+}
+
 test "stock at any depth saves the work below it" {
   stocked = makdous + "stock\n makdous: 2 jars\n paste: 1 jar\n paste: 0.5 kg\n walnuts: 1 kg"
   expect steps_of(stocked)
@@ -82,6 +131,46 @@ test "things are listed by name, whatever their case" {
 test "a thing that isn't in stock is bought in the unit of its largest use" {
   expect balances_of("recipe a\n makes 1\n oil: 2 tbsp\n oil: 1 l\n oil: 5 ml\nwant\n a: 1")[1]
     == "oil (l) 1 7/200, 0, 1 7/200, 0"
+}
+
+test "without a packet, a total takes the unit of its stock, however small" with scenarios {
+  text = """
+    recipe fig jam
+      makes 2 jars
+      sugar: 2 cups
+      salt: 1 tsp
+      anise: 1.500 g
+    want
+      fig jam: 2 jars
+    stock
+      sugar: 1 tsp
+      salt: 1 kg
+    """
+  expected = """
+    WORKING ORDER
+
+    1. fig jam: 1 batch, making 2 jars
+       (2 jars for the shelf)
+       sugar  2 cups
+       salt   1 tsp
+       anise  1.5 g
+
+    SHOPPING LIST
+
+    anise  1.5 g
+    salt   1 tsp
+    sugar  95 tsp  (96 tsp needed, 1 tsp in stock)
+
+    LEFTOVERS
+
+    salt  1 kg
+
+    NOTES
+
+    - Some salt in stock (1 kg) couldn't be counted. Add `salt: 1 tsp = ? kg` under `conversions`.
+
+    """
+  expect_page(text, expected)
 }
 
 test "a packet gives the totals their unit, whether or not any is bought" {
@@ -138,6 +227,44 @@ test "a recipe that isn't made doesn't settle a tie, by pulling another forward 
   made = "recipe a\n makes 1\n oil: 1 cup\nrecipe b\n makes 1\n oil: 240 ml\nwant\n a: 1\n b: 1"
   expect balances_of(made)[2] == "oil (cup) 2, 0, 2, 0"
   expect balances_of("recipe z\n makes 1\n b: 1\n" + made)[2] == "oil (cup) 2, 0, 2, 0"
+}
+
+test "a recipe that isn't made may reorder the steps, and still not settle a tie" with scenarios {
+  text = """
+    recipe hamper
+      makes 1
+      olives: 1 jar
+    recipe labneh balls
+      makes 1 jar
+      olive oil: 1 cup
+    recipe olives
+      makes 1 jar
+      olive oil: 240 ml
+    want
+      labneh balls: 1 jar
+      olives: 1 jar
+    """
+  expected = """
+    WORKING ORDER
+
+    1. olives: 1 batch, making 1 jar
+       (1 jar for the shelf)
+       olive oil  240 ml
+
+    2. labneh balls: 1 batch, making 1 jar
+       (1 jar for the shelf)
+       olive oil  1 cup
+
+    SHOPPING LIST
+
+    olive oil  2 cups
+
+    LEFTOVERS
+
+    Nothing will be left over.
+
+    """
+  expect_page(text, expected)
 }
 
 // Several of these are equally large, so that ties are common.

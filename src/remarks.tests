@@ -39,6 +39,13 @@ expect remarks_on(" slat: 1 kg")
 expect remarks_on(" pickles: 2 jars")
   == ["pickles needn't be made: the stock covers what's needed (2 jars)."]
 
+test "the three kinds of note on stock are sorted together, by name" {
+  jam = "recipe jam\n makes 1\n figs: 1 kg\nwant\n jam: 1"
+  notes = remarks_on(" sumac: 1\n pickles: 2 jars\n figs: 1 crate\n anise: 1\n{jam}")
+  expect notes.map(note => note.words().list()[..2].join(" "))
+    == ["anise is", "Some figs", "pickles needn't", "sumac is"]
+}
+
 test "what a packet has to spare isn't taken for stock that couldn't be counted" {
   expect remarks_on(
     " salt: 10 g\nrecipe b\n makes 1\n salt: 20 g\nwant\n b: 1\npackets\n salt: 1 kg"
