@@ -1,7 +1,8 @@
 // One thing's demand and stock, and the terms in which claims tie those to the book's lines.
 import ./amount { Amount }
-import ./book { Book, Entry, Name, NameKey, Recipe }
+import ./book { Book, Entry, Recipe }
 import ./converter { Converter }
+import ./names { Name, NameKey }
 import ./order
 import ./ratio { Ratio }
 import ./units { Measure, Unit }

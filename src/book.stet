@@ -4,15 +4,9 @@ import unicode
 import ./amount { Amount, in_ascii, is_partly_in_words }
 import ./days { Day, Week, Weekday }
 import ./keywords { after_keyword, heading_in, recipe_line_in }
-import ./outline { Line, starts_with_digit }
+import ./names { Name, NameKey }
+import ./outline { Line }
 import ./problem { Place }
-
-// A name without its case or extra spaces. It has a type of its own, which only this module can
-// make, so that nothing can be filed or looked up under a name as it was typed.
-pub type NameKey { pub readonly folded: Text }
-
-// Two names mean the same thing if they have the same `key`.
-pub data Name { text: Text, key: NameKey }
 
 // A line such as "walnuts: 250 g".
 pub data Entry { place: Place, name: Name, amount: Amount }
@@ -111,7 +105,7 @@ fn read_heading(line: Line, edit drafts: List<Draft>) -> Section {
       + "with its lines indented under it"
   )
   match heading {
-    :recipe(name) => start_recipe(line.place, read_name(line.place, name), edit drafts)
+    :recipe(name) => start_recipe(line.place, Name.read(line.place, name), edit drafts)
     :conversions => :conversions
     :want => :want
     :stock => :stock
@@ -237,7 +231,7 @@ fn read_entry(line: Line) -> Entry {
   place = line.place
   (name, some(amount)) = line.text.cut(':')
     else fail place.problem("expected a name, a colon and an amount, as in `walnuts: 250 g`")
-  Entry { place, name: read_name(place, name), amount: read_amount(place, amount) }
+  Entry { place, name: Name.read(place, name), amount: read_amount(place, amount) }
 }
 
 fn read_conversion(line: Line) -> Conversion {
@@ -247,7 +241,7 @@ fn read_conversion(line: Line) -> Conversion {
   (left, some(right)) = amounts.cut('=') else fail place.problem(expected)
   Conversion {
     place,
-    name: read_name(place, name),
+    name: Name.read(place, name),
     left: read_positive_amount(place, left),
     right: read_positive_amount(place, right),
   }
@@ -262,7 +256,7 @@ fn read_market(line: Line) -> Market {
 
   market = Market {
     place,
-    name: read_name(place, name),
+    name: Name.read(place, name),
     first: read_day(place, first),
     last: read_day(place, last),
   }
@@ -302,24 +296,6 @@ fn read_week(place: Place, text: Str) -> Week {
   }
 
   week
-}
-
-fn read_name(place: Place, typed: Str) -> Name {
-  text = unicode.words(typed).join(" ")
-  starts_well =
-    text.char_list().first() is some(c) and (unicode.is_letter(c) or unicode.is_digit(c))
-
-  // A bullet would otherwise make "- pepper paste" a different thing from pepper paste.
-  if not starts_well or text.has(':') {
-    fail place.problem("expected a name that starts with a letter or a digit, and has no colon")
-  }
-
-  // So would the comment in "pepper paste# hot". A grade, as in "bulgur#2", is part of the name.
-  if not text.split('#').list()[1..].all(rest => starts_with_digit(rest)) {
-    fail place.problem("a comment needs a space before its #")
-  }
-
-  Name { text, key: NameKey { folded: unicode.name_key(text) } }
 }
 
 fn read_amount(place: Place, text: Str) -> Amount {

@@ -1,6 +1,7 @@
 // Gives each ingredient a converter that knows its own conversions, and no others.
-import ./book { Conversion, NameKey }
+import ./book { Conversion }
 import ./converter { Converter }
+import ./names { NameKey }
 import ./units { Measure }
 
 pub type Converters { by_name: Map<NameKey, Converter> }

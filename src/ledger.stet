@@ -2,8 +2,9 @@
 part proofs/ledger
 
 import ./account { Account, Demand, Thing, are_in_order, have_accounts, lines_of }
-import ./book { Book, Entry, Name, NameKey, Recipe }
+import ./book { Book, Entry, Recipe }
 import ./conversions { Converters, is_faithful }
+import ./names { Name, NameKey }
 import ./order
 import ./units { Measure, Unit }
 

@@ -4,7 +4,7 @@
 // is ever compared, and the work grows only with the number of letters, however alike they are.
 import text_search
 import unicode
-import ./book { Name }
+import ./names { Name }
 
 // A shorter name is one slip away from too many other words, as jam is from yam.
 const least_letters_for_a_slip = 5

@@ -1,6 +1,7 @@
 // Puts recipes in an order in which they can be made.
 import graph { Graph }
-import ./book { Book, NameKey, Recipe }
+import ./book { Book, Recipe }
+import ./names { NameKey }
 
 // These are the book's recipes, each once.
 pub spec fn lists_each_once(recipes: [Recipe], book: Book) -> Bool {

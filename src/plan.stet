@@ -5,11 +5,12 @@ import big { Nat }
 import ./account { Account, Thing, are_in_order, have_accounts, lines_of }
 import ./amount { Amount }
 import ./batches { Outcome, Pool, Use }
-import ./book { Book, Entry, Name, NameKey, Recipe }
+import ./book { Book, Entry, Recipe }
 import ./conversions { is_faithful }
 import ./converter
 import ./fraction { Fraction }
 import ./ledger
+import ./names { Name, NameKey }
 import ./order
 import ./ratio { Ratio }
 import ./scale { Scale, holds_amounts, holds_packet, natural_unit, per_batch_of }

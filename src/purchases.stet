@@ -1,10 +1,11 @@
 // Spreads each line of the shopping list over the days on which it's bought.
 import ./amount { Amount }
-import ./book { Book, Name, NameKey }
+import ./book { Book }
 import ./conversions { Converters }
 import ./days { Day }
 import ./fraction { Fraction }
 import ./lots { Lot }
+import ./names { Name, NameKey }
 import ./plan { Balance, Plan }
 import ./units { Measure }
 

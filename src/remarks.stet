@@ -1,7 +1,8 @@
 // Points out what could come as a surprise in a finished plan, or be a slip of the pen.
 import ./amount { Amount }
-import ./book { Book, Name, NameKey }
+import ./book { Book }
 import ./ledger
+import ./names { Name, NameKey }
 import ./near_matches
 import ./plan { Balance, Plan }
 import ./wording { Style }

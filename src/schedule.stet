@@ -1,8 +1,9 @@
 // Puts a finished plan on the calendar. It changes none of the plan's amounts.
 part schedule_rules
 
-import ./book { Book, Calendar, Market, NameKey, Recipe }
+import ./book { Book, Calendar, Market, Recipe }
 import ./days { Day }
+import ./names { NameKey }
 import ./order
 import ./plan { Plan, Step, are_in_working_order }
 import ./problem { Problem }
