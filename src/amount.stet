@@ -7,22 +7,24 @@ import ./units { Unit }
 
 pub data Amount { value: Fraction, unit: Unit }
 
-// Returns none unless all of `text` is a number and then a unit, which may be left out.
-pub fn Amount.parse(text: Str) -> Amount? {
+// Why a text isn't an amount.
+pub type Fault = partly_in_words | unreadable
+
+// Fails unless all of `text` is a number and then a unit, which may be left out.
+pub fn Amount.parse(text: Str) -> Amount {
   (number, rest) = unicode.split_prefix_where(text, c => not unicode.is_letter(c))
   words = unicode.words(rest)
-  if not words.all(word => word.char_list().all(is_part_of_unit)) { return none }
-  if is_partly_in_words(rest) { return none }
-  Amount { value: try parse_number(in_ascii(number)), unit: Unit.named(words) }
+  if words.any(word => is_joining_word(word)) { fail Fault.partly_in_words }
+  if not words.all(word => word.char_list().all(is_part_of_unit)) { fail Fault.unreadable }
+
+  value = parse_number(in_ascii(number)) else fail Fault.unreadable
+  Amount { value, unit: Unit.named(words) }
 }
 
 const joining_words = "and plus minus or et و ونص ونصف وربع وثلث"
 
 // Only the figures are scaled, so twice "1 and a half kg" would be 2 of a unit "and a half kg".
-pub fn is_partly_in_words(text: Str) -> Bool {
-  (_, unit) = unicode.split_prefix_where(text, c => not unicode.is_letter(c))
-  unicode.words(unit).any(word => joining_words.words().has(plainly_spelled(word)))
-}
+fn is_joining_word(word: Str) -> Bool { joining_words.words().has(plainly_spelled(word)) }
 
 // An Arabic word is the same word when it's stretched, or has its vowel marks.
 fn plainly_spelled(word: Str) -> Text {

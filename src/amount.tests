@@ -1,5 +1,5 @@
 fn read(text: Str) -> Text {
-  amount = Amount.parse(text) else return "refused"
+  amount = Amount.parse(text) catch _ { return "refused" }
   "{amount.value.mixed_number()}|{amount.unit.plural}"
 }
 
@@ -44,7 +44,7 @@ test "a unit may hold any of Unicode's letters and marks" {
   ranges = unicode.category_ranges(each("L", "M")) else panic("it's a category")
   for code in ranges {
     c = Char.of(u32(code)) else panic("a range ends at a character")
-    expect Amount.parse("2 x{c}")?.value == Fraction.ratio(2, 1)
+    expect Amount.parse("2 x{c}").value == Fraction.ratio(2, 1)
   }
 }
 
@@ -74,13 +74,18 @@ fn model_number(typed: Str) -> Fraction? {
   }
 }
 
+fn value_of(text: Str) -> Fraction? {
+  amount = Amount.parse(text) catch _ { return none }
+  amount.value
+}
+
 test "every short run of digits and signs is read at its worth, or else refused" {
   var texts: List<Text> = [""]
   for _ in 0..5 {
     texts = texts.flat_map(text => ["0", "1", "٢", "¾", "/", ".", " "].map(next => text + next))
   }
 
-  misread = texts.filter(text => Amount.parse(text)?.value != model_number(text))
+  misread = texts.filter(text => value_of(text) != model_number(text))
   expect misread.first_items(5).join("|") == ""
 }
 
@@ -89,4 +94,4 @@ test "a mixed number reads back as it was written" (top: u64, bottom: u8) {
   expect parse_number(value.mixed_number()) == value
 }
 
-test "no text makes the reader panic" (text: Text) { _ = Amount.parse(text) }
+test "no text makes the reader panic" (text: Text) { _ = value_of(text) }

@@ -1,7 +1,7 @@
 // What the family's files say: recipes, conversions, the jars wanted, the stock, packets and dates.
 import big { Nat }
 import unicode
-import ./amount { Amount, in_ascii, is_partly_in_words }
+import ./amount { Amount, in_ascii }
 import ./days { Day, Week, Weekday }
 import ./keywords { after_keyword, heading_in, recipe_line_in }
 import ./names { Name, NameKey }
@@ -270,7 +270,7 @@ fn read_market(line: Line) -> Market {
 
 fn read_wait(place: Place, text: Str) -> Wait {
   expected = "expected a whole number of days, as in `takes 7 days`"
-  amount = Amount.parse(text) else fail place.problem(expected)
+  amount = Amount.parse(text) catch _ { fail place.problem(expected) }
   is_in_days = amount.unit.singular.lower_ascii() is "day" | "days"
   if not is_in_days or amount.value.denominator.to_u64() != 1 { fail place.problem(expected) }
   Wait { place, days: amount.value.numerator }
@@ -299,15 +299,15 @@ fn read_week(place: Place, text: Str) -> Week {
 }
 
 fn read_amount(place: Place, text: Str) -> Amount {
-  Amount.parse(text) else {
-    fault: Str = if is_partly_in_words(text) {
-      "is partly in words. Write one number in figures and then its unit, as in `1 1/2 kg` or "
-        + "`1.5 kg`"
-    } else {
-      "isn't an amount such as 3, 250 g, 1.5 kg or 1 1/2 cups"
+  Amount.parse(text) catch fault {
+    explanation: Str = match fault {
+      :partly_in_words =>
+        "is partly in words. Write one number in figures and then its unit, as in `1 1/2 kg` or "
+          + "`1.5 kg`"
+      :unreadable => "isn't an amount such as 3, 250 g, 1.5 kg or 1 1/2 cups"
     }
 
-    fail place.problem("`{unicode.trim(text)}` {fault}")
+    fail place.problem("`{unicode.trim(text)}` {explanation}")
   }
 }
 

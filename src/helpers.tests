@@ -49,7 +49,9 @@ pub fn notes_on(text: Str) -> List<Text> {
     .map(row => "{row.strip_prefix("- ") else panic("no dash: {row}")}")
 }
 
-pub fn amount(text: Str) -> Amount { Amount.parse(text) else panic("`{text}` isn't an amount") }
+pub fn amount(text: Str) -> Amount {
+  Amount.parse(text) catch _ { panic("`{text}` isn't an amount") }
+}
 
 // Writes an amount exactly, without the program's own wording.
 pub fn show(shown: Amount) -> Text { "{shown.value.mixed_number()} {shown.unit.singular}".trim() }

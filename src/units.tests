@@ -1,5 +1,5 @@
 import server/scenarios
-import ./amount { Amount }
+import ./helpers { amount }
 import ./main { expect_page }
 
 fn unit(name: Str) -> Unit { Unit.named(unicode.words(name)) }
@@ -15,7 +15,7 @@ test "a unit's spellings agree" {
 test "standard units have their exact sizes" {
   sizes = ["g", "kg", "oz", "lb", "ml", "l", "tsp", "tbsp", "cup"].map(name => unit(name).size)
   expected = ["1", "1000", "28.349523125", "453.59237", "1", "1000", "5", "15", "240"]
-  expect sizes == expected.filter_map(size => Amount.parse(size)?.value)
+  expect sizes == expected.map(size => amount(size).value)
   expect ["g", "kg", "oz", "lb"].all(name => unit(name).measure is :weight)
   expect ["ml", "l", "tsp", "tbsp", "cup"].all(name => unit(name).measure is :volume)
 }
