@@ -3,7 +3,7 @@ import big { Nat }
 import unicode
 import ./amount { Amount, in_ascii }
 import ./days { Day, Week, Weekday }
-import ./keywords { after_keyword, heading_in, recipe_line_in }
+import ./keywords { Section, after_keyword, heading_in, recipe_line_in }
 import ./names { Name, NameKey }
 import ./outline { Line }
 import ./problem { Place }
@@ -57,92 +57,71 @@ type Draft {
 // What the `calendar` sections have said so far. `heading` is where the first of them begins.
 type CalendarDraft { heading: Place? = none, from: Day? = none, week: Week? = none }
 
-// What a line allows under it. A recipe holds the position of its draft.
-type Section = recipe(Int) | conversions | want | stock | packets | calendar | market | nothing
+// A book that's half read. Its recipes and its calendar are drafts until the last file has ended.
+type Reader {
+  book: Book = Book {},
+  drafts: List<Draft> = [],
+  calendar: CalendarDraft = CalendarDraft {},
+}
+
+// What a line is to any that are indented under it. A recipe holds the position of its draft.
+type Parent = recipe(Int) | section(Section) | nothing
 
 // Takes each file's name and contents. Any file may hold any of the sections.
 pub fn Book.read(files: [(Text, Text)]) -> Book {
-  var book = Book {}, drafts = List<Draft>(), calendar = CalendarDraft {}
+  var reader = Reader {}
   for (file, contents) in files {
-    var sections = List<Section>()  // One for each line.
+    var parents = List<Parent>()  // One for each line.
     for line in outline.read(file, contents) {
-      section = if line.parent is some(parent) {
-        book.read_line(line, sections[parent], edit drafts, edit calendar)
-      } else {
-        read_heading(line, edit drafts)
-      }
-
-      if section is :calendar and calendar.heading is none { calendar.heading = line.place }
-      sections.push(section)
-    }
-  }
-
-  for draft in take drafts { book.add_recipe(draft) }
-
-  for key, market in book.markets {
-    if book.recipes.get(key) is some(recipe) {
-      fail market.place.problem(
-        "{market.name.text} has a recipe, at {recipe.place.text()}, so it can't have market dates"
+      parents.push(
+        if line.parent is some(at) {
+          reader.read_line(line, parents[at])
+        } else {
+          reader.read_heading(line)
+        }
       )
     }
   }
 
-  for key, packet in book.packets {
-    if book.recipes.get(key) is some(recipe) {
-      fail packet.place.problem(
-        "{packet.name.text} has a recipe, at {recipe.place.text()}, so it can't have a packet"
-      )
-    }
-  }
-
-  book.calendar = calendar.finish()
-  book
+  reader.finish()
 }
 
-fn read_heading(line: Line, edit drafts: List<Draft>) -> Section {
+fn Reader.read_heading(edit self, line: Line) -> Parent {
   heading = heading_in(line.text) else fail line.place.problem(
     "expected `recipe NAME`, `conversions`, `want`, `stock`, `packets`, `calendar` or `market`, "
       + "with its lines indented under it"
   )
   match heading {
-    :recipe(name) => start_recipe(line.place, Name.read(line.place, name), edit drafts)
-    :conversions => :conversions
-    :want => :want
-    :stock => :stock
-    :packets => :packets
-    :calendar => :calendar
-    :market => :market
+    :recipe(name) => @start_recipe(line.place, Name.read(line.place, name))
+    :section(section) => {
+      if section is :calendar and @calendar.heading is none { @calendar.heading = line.place }
+      :section(section)
+    }
   }
 }
 
-fn start_recipe(place: Place, name: Name, edit drafts: List<Draft>) -> Section {
-  drafts.push(Draft { place, name })
-  :recipe(drafts.size - 1)
+fn Reader.start_recipe(edit self, place: Place, name: Name) -> Parent {
+  @drafts.push(Draft { place, name })
+  :recipe(@drafts.size - 1)
 }
 
-fn Book.read_line(
-  edit self,
-  line: Line,
-  within: Section,
-  edit drafts: List<Draft>,
-  edit calendar: CalendarDraft,
-) -> Section {
-  match within {
-    :recipe(position) => return read_recipe_line(line, position, edit drafts)
-    :conversions => @conversions.push(read_conversion(line))
-    :want => @wanted.push(read_entry(line))
-    :stock => @stock.push(read_entry(line))
-    :packets => @add_packet(read_entry(line))
-    :calendar => calendar.read_line(line)
-    :market => @add_market(read_market(line))
+fn Reader.read_line(edit self, line: Line, parent: Parent) -> Parent {
+  match parent {
+    :recipe(position) => return @read_recipe_line(line, position)
+    :section(:conversions) => @book.conversions.push(read_conversion(line))
+    :section(:want) => @book.wanted.push(read_entry(line))
+    :section(:stock) => @book.stock.push(read_entry(line))
+    :section(:packets) => @book.add_packet(read_entry(line))
+    :section(:calendar) => @calendar.read_line(line)
+    :section(:market) => @book.add_market(read_market(line))
     :nothing => fail line.place.problem("nothing can be indented under the line above")
   }
 
   :nothing
 }
 
-fn read_recipe_line(line: Line, position: Int, edit drafts: List<Draft>) -> Section {
-  edit draft = drafts[position]
+fn Reader.read_recipe_line(edit self, line: Line, position: Int) -> Parent {
+  edit draft = @drafts[position]
   match recipe_line_in(line.text) {
     :method(instruction) => draft.method.push(unicode.words(instruction).join(" "))
     :makes(amount) => {
@@ -162,13 +141,34 @@ fn read_recipe_line(line: Line, position: Int, edit drafts: List<Draft>) -> Sect
     :ingredient => {
       ingredient = read_entry(line)
       draft.ingredients.push(ingredient)
-      if line.has_children {
-        return start_recipe(line.place, ingredient.name, edit drafts)
-      }
+      if line.has_children { return @start_recipe(line.place, ingredient.name) }
     }
   }
 
   :nothing
+}
+
+fn Reader.finish(take self) -> Book {
+  var book = take @book
+  for draft in take @drafts { book.add_recipe(draft) }
+
+  for _, market in book.markets {
+    book.check_is_bought(market.place, market.name, "market dates")
+  }
+
+  for _, packet in book.packets { book.check_is_bought(packet.place, packet.name, "a packet") }
+
+  book.calendar = @calendar.finish()
+  book
+}
+
+// The line at `place` gives the name a `detail` that only something that's bought can have.
+fn Book.check_is_bought(self, place: Place, name: Name, detail: Str) {
+  if @recipes.get(name.key) is some(recipe) {
+    fail place.problem(
+      "{name.text} has a recipe, at {recipe.place.text()}, so it can't have {detail}"
+    )
+  }
 }
 
 fn Book.add_recipe(edit self, take draft: Draft) {

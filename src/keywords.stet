@@ -1,8 +1,11 @@
 // Tells what kind of line a text is, by its keyword.
 import unicode
 
+// Every section but a recipe. Each is headed by its own name.
+pub type Section = conversions | want | stock | packets | calendar | market
+
 // A recipe's heading holds its name, as it was typed.
-pub type Heading = recipe(Str) | conversions | want | stock | packets | calendar | market
+pub type Heading = recipe(Str) | section(Section)
 
 // A line of a recipe, with what follows its keyword.
 pub type RecipeLine = method(Str) | makes(Str) | takes(Str) | ingredient
@@ -10,15 +13,7 @@ pub type RecipeLine = method(Str) | makes(Str) | takes(Str) | ingredient
 pub fn heading_in(line: Str) -> Heading? {
   text = line.trim_suffix(":")
   if after_keyword(text, "recipe") is some(name) { return :recipe(name) }
-  match text.trim().lower_ascii() {
-    "conversions" => :conversions
-    "want" => :want
-    "stock" => :stock
-    "packets" => :packets
-    "calendar" => :calendar
-    "market" => :market
-    else => none
-  }
+  :section(try Section.from_name(text.trim().lower_ascii()))
 }
 
 pub fn recipe_line_in(line: Str) -> RecipeLine {

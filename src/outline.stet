@@ -95,7 +95,7 @@ fn Comment.is_section_heading(self) -> Bool {
   if not @indent.is_empty() { return false }
   (_, line) = unicode.split_prefix_where(@text, c => c == '#' or c.is_space())
   text = without_comment(@place, line) catch _ { return false }
-  heading_in(unicode.trim(text)) is some(heading) and heading is not :recipe(_)
+  heading_in(unicode.trim(text)) is some(:section(_))
 }
 
 // Drops invisible characters, such as the direction marks that editors put around Arabic.
