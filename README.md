@@ -227,7 +227,7 @@ plan (src/plan_rules.stet has their exact terms):
   one measure keep their sizes.
 
 If a name has a packet, and some of it is bought other than in those packets, the notes that are
-handed over for printing include the one that says so (src/remarks.stet). That note's place, its
+handed over for printing include the one that says so (src/notes.stet). That note's place, its
 spelling of the name, and that it's given just once and for no other name, are only tested.
 
 These hold for every calendar that's handed over for printing (src/schedule_rules.stet):

@@ -183,11 +183,11 @@ test "a packet gives the totals their unit, whether or not any is bought" {
 
 test "a packet counts just for what converts to its unit" {
   text = "recipe a\n makes 1\n oil: 1 l\n oil: 230 g\nwant\n a: 1\npackets\n oil: 1 tin\n"
-  loose: List<Text> = ["oil (l) 1, 0, 1, 0", "oil (g) 230, 0, 230, 0"]
-  expect balances_of(text)[1..] == loose
+  unconverted: List<Text> = ["oil (l) 1, 0, 1, 0", "oil (g) 230, 0, 230, 0"]
+  expect balances_of(text)[1..] == unconverted
 
   in_tins = text + "conversions\n oil: 1 tin = 4 l\n"
-  expect balances_of(in_tins)[1..] == ["oil (tin) 1/4, 0, 1, 3/4", loose[1]]
+  expect balances_of(in_tins)[1..] == ["oil (tin) 1/4, 0, 1, 3/4", unconverted[1]]
   expect balances_of(in_tins + " oil: 1 l = 920 g")[1..] == ["oil (tin) 5/16, 0, 1, 11/16"]
 }
 

@@ -52,7 +52,7 @@ test "a fresh thing's packets are bought as they run out, and any other's all at
   expect purchases_in(start + "1 kg\nstock\n sugar: 4 cups") == ["04 sugar: 1 kg"]
 }
 
-test "a line that doesn't convert to the packet is bought loose" {
+test "a line that doesn't convert to the packet is bought as if there were none" {
   expect purchases_in(jam + each("", fresh) + "packets\n sugar: 3 cups")
     == ["01 sugar: 2/3 kg", "04 Sugar: 3 cups"]
 }

@@ -5,8 +5,8 @@ import ./amount { Amount }
 import ./book { Book }
 import ./days { Day }
 import ./fraction { Fraction, Rounding }
+import ./notes
 import ./plan { Balance, Plan, Step }
-import ./remarks
 import ./schedule { Schedule, Span }
 import ./wording { Style }
 
@@ -23,8 +23,8 @@ pub fn write(book: Book, plan: Plan, schedule: Schedule?, style: Style) -> Text 
     )
   }
 
-  notes = remarks.about(book, plan, style).map(remark => as_line("- {remark}"))
-  if not notes.is_empty() { sections.push("NOTES\n\n" + notes.join("")) }
+  bullets = notes.write(book, plan, style).map(note => as_line("- {note}"))
+  if not bullets.is_empty() { sections.push("NOTES\n\n" + bullets.join("")) }
   sections.join("\n")
 }
 

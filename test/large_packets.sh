@@ -26,6 +26,6 @@ awk 'BEGIN {
   for (i = 0; i < 100000; i++) print " spice " i ": 30 g\n spice " i ": 1 tsp"
   print "packets"
   for (i = 0; i < 100000; i++) print " spice " i ": 1 can"
-}' > loose
-"$PROGRAM" loose > out
+}' > unconverted
+"$PROGRAM" unconverted > out
 [ "$(grep -c '^- The shopping list has a line for spice ' out)" = 100000 ]

@@ -13,41 +13,41 @@ const pickles = """
 
   """
 
-fn remarks_on(stock: Str) -> List<Text> { notes_on(pickles + stock) }
+fn notes_with_stock(stock: Str) -> List<Text> { notes_on(pickles + stock) }
 
 // Notes on stock.
 
-test "stock that's simply used needs no remark" {
-  expect remarks_on(each("", " salt: 1 cup", " salt: 1 tsp\n pickles: 1 jar")) == []
+test "stock that's simply used needs no note" {
+  expect notes_with_stock(each("", " salt: 1 cup", " salt: 1 tsp\n pickles: 1 jar")) == []
 }
 
 test "stock that doesn't convert is pointed out, if it would have helped" {
-  expect remarks_on(" salt: 1 kg") == [
+  expect notes_with_stock(" salt: 1 kg") == [
     "Some salt in stock (1 kg) couldn't be counted. Add `salt: 1 tbsp = ? kg` under `conversions`.",
   ]
-  expect remarks_on(" pickles: 1 l") == [
+  expect notes_with_stock(" pickles: 1 l") == [
     "Some pickles in stock (1 l) couldn't be counted. Add `pickles: 1 jar = ? l` under `conversions`.",
   ]
-  expect remarks_on(" SALT: 1 kg") == remarks_on(" salt: 1 kg")
-  expect remarks_on(" salt: 1 kg\n salt: 1 cup") == []
-  expect remarks_on(" salt: 1 kg\nconversions\n salt: 1 tbsp = 18 g") == []
+  expect notes_with_stock(" SALT: 1 kg") == notes_with_stock(" salt: 1 kg")
+  expect notes_with_stock(" salt: 1 kg\n salt: 1 cup") == []
+  expect notes_with_stock(" salt: 1 kg\nconversions\n salt: 1 tbsp = 18 g") == []
 }
 
-expect remarks_on(" slat: 1 kg")
+expect notes_with_stock(" slat: 1 kg")
   == ["slat is in stock, but no recipe mentions it. Is it spelled the same way?"]
 
-expect remarks_on(" pickles: 2 jars")
+expect notes_with_stock(" pickles: 2 jars")
   == ["pickles needn't be made: the stock covers what's needed (2 jars)."]
 
 test "the three kinds of note on stock are sorted together, by name" {
   jam = "recipe jam\n makes 1\n figs: 1 kg\nwant\n jam: 1"
-  notes = remarks_on(" sumac: 1\n pickles: 2 jars\n figs: 1 crate\n anise: 1\n{jam}")
+  notes = notes_with_stock(" sumac: 1\n pickles: 2 jars\n figs: 1 crate\n anise: 1\n{jam}")
   expect notes.map(note => note.words().list()[..2].join(" "))
     == ["anise is", "Some figs", "pickles needn't", "sumac is"]
 }
 
 test "what a packet has to spare isn't taken for stock that couldn't be counted" {
-  expect remarks_on(
+  expect notes_with_stock(
     " salt: 10 g\nrecipe b\n makes 1\n salt: 20 g\nwant\n b: 1\npackets\n salt: 1 kg"
   )
     == [
@@ -115,7 +115,7 @@ test "each name with a conversion is in a recipe, or else gets one note" (
 test "market dates get a note unless a recipe mentions the name, made or not" {
   dates = "2027-08-01 to 2027-09-15"
   others = "recipe jam\n makes 1\n figs: 1\ncalendar\n from 2027-09-01\nmarket\n"
-  expect remarks_on(" okra: 1\n{others} SALT: {dates}\n Figs: {dates}\n Okra: {dates}") == [
+  expect notes_with_stock(" okra: 1\n{others} SALT: {dates}\n Figs: {dates}\n Okra: {dates}") == [
     "okra is in stock, but no recipe mentions it. Is it spelled the same way?",
     "Okra has market dates, but no recipe mentions it. Is it spelled the same way?",
   ]
@@ -395,8 +395,8 @@ test "a packet that no recipe mentions gets a note after any on market dates" {
     "anise has a packet, but no recipe mentions it. Is it spelled the same way?",
     "Okra has a packet, but no recipe mentions it. Is it spelled the same way?",
   ]
-  expect remarks_on(packets) == [in_stock] + on_packets
-  expect remarks_on(packets + market) == [in_stock, on_market] + on_packets
+  expect notes_with_stock(packets) == [in_stock] + on_packets
+  expect notes_with_stock(packets + market) == [in_stock, on_market] + on_packets
 }
 
 test "a name that doesn't convert to its packet gets one note, after the other notes"

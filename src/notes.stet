@@ -1,4 +1,5 @@
-// Points out what could come as a surprise in a finished plan, or be a slip of the pen.
+// Writes the notes at the end of the page. They point out what could come as a surprise in a
+// finished plan, or be a slip of the pen.
 import ./amount { Amount }
 import ./book { Book }
 import ./ledger
@@ -9,50 +10,50 @@ import ./wording { Style }
 
 const spelling_question = "Is it spelled the same way?"
 
-pub fn about(book: Book, plan: Plan, style: Style) -> List<Text> {
+pub fn write(book: Book, plan: Plan, style: Style) -> List<Text> {
   // Whatever has a packet is bought in packets, or a note says that it isn't.
   claim every balance in plan.balances {
-    if is_loose(balance, book) {
+    if is_unconverted(balance, book) {
       any line in plan.balances {
-        line.name.key == balance.name.key and result.has(ignored_packet_note(line.name))
+        line.name.key == balance.name.key and result.has(unconverted_note(line.name))
       }
     }
   }
 
-  about_stock(plan, style)
-    + about_purchases(plan)
-    + about_conversions(book)
-    + about_markets(book)
-    + about_packets(book)
-    + about_ignored_packets(book, plan)
+  on_stock(plan, style)
+    + on_near_matches(plan)
+    + on_unmentioned_conversions(book)
+    + on_unmentioned_markets(book)
+    + on_unmentioned_packets(book)
+    + on_unconverted_lines(book, plan)
 }
 
-fn about_stock(plan: Plan, style: Style) -> List<Text> {
-  var remarks = List<Text>()
+fn on_stock(plan: Plan, style: Style) -> List<Text> {
+  var notes = List<Text>()
 
   // One name has several balances if it's measured in ways that don't convert.
   for namesakes in plan.balances.chunks_by(balance => balance.name.key.folded[..]) {
     name = namesakes[0].name
     if namesakes.all(balance => balance.role is :unused) {
-      remarks.push("{name.text} is in stock, but no recipe mentions it. {spelling_question}")
+      notes.push("{name.text} is in stock, but no recipe mentions it. {spelling_question}")
     }
 
     lacking = namesakes.find_where(balance => is_short(balance))
     for balance in namesakes {
       if balance.role is :preparation and not balance.needed.is_zero() and not is_short(balance) {
         needed = style.write(Amount { value: balance.needed, unit: balance.unit }, :nearest)
-        remarks.push("{name.text} needn't be made: the stock covers what's needed ({needed}).")
+        notes.push("{name.text} needn't be made: the stock covers what's needed ({needed}).")
       }
 
       if lacking is some(at) and has_spare_stock(balance) {
         spare = style.write(Amount { value: balance.left_over, unit: balance.unit }, :down)
         advice = ledger.conversion_advice(name, namesakes[at].unit, balance.unit)
-        remarks.push("Some {name.text} in stock ({spare}) couldn't be counted. {advice}")
+        notes.push("Some {name.text} in stock ({spare}) couldn't be counted. {advice}")
       }
     }
   }
 
-  remarks
+  notes
 }
 
 fn is_short(balance: Balance) -> Bool { balance.stock.is_less_than(balance.needed) }
@@ -60,7 +61,7 @@ fn is_short(balance: Balance) -> Bool { balance.stock.is_less_than(balance.neede
 fn has_spare_stock(balance: Balance) -> Bool { balance.needed.is_less_than(balance.stock) }
 
 // A misspelled preparation has no recipe, so it's bought and its ingredients aren't.
-fn about_purchases(plan: Plan) -> List<Text> {
+fn on_near_matches(plan: Plan) -> List<Text> {
   var purchases = List<Name>(), recipes = List<Name>()
   for balance in plan.balances {
     if not balance.bought.is_zero() { purchases.push(balance.name) }
@@ -69,65 +70,65 @@ fn about_purchases(plan: Plan) -> List<Text> {
 
   purchases.dedup_by(name => name.key.folded[..])
 
-  var remarks = List<Text>()
+  var notes = List<Text>()
   for at, found in near_matches.find(purchases, recipes) {
     recipe = recipes[found else continue]
-    remarks.push(
+    notes.push(
       "{purchases[at].text} is on the shopping list, but there's a recipe for {recipe.text}. "
         + spelling_question
     )
   }
 
-  remarks
+  notes
 }
 
-fn about_conversions(book: Book) -> List<Text> {
+fn on_unmentioned_conversions(book: Book) -> List<Text> {
   unmentioned(book.conversions.map(conversion => conversion.name), book).map(name => {
     "{name.text} has a conversion, but no recipe mentions it. {spelling_question}"
   })
 }
 
 // Without a calendar, no market dates are used.
-fn about_markets(book: Book) -> List<Text> {
+fn on_unmentioned_markets(book: Book) -> List<Text> {
   if book.calendar is none { return [] }
   unmentioned(book.markets.map((_, market) => market.name), book).map(name => {
     "{name.text} has market dates, but no recipe mentions it. {spelling_question}"
   })
 }
 
-fn about_packets(book: Book) -> List<Text> {
+fn on_unmentioned_packets(book: Book) -> List<Text> {
   unmentioned(book.packets.map((_, packet) => packet.name), book).map(name => {
     "{name.text} has a packet, but no recipe mentions it. {spelling_question}"
   })
 }
 
-fn about_ignored_packets(book: Book, plan: Plan) -> List<Text> {
-  bought_loose(book, plan).values().map(name => ignored_packet_note(name))
+fn on_unconverted_lines(book: Book, plan: Plan) -> List<Text> {
+  unconverted_names(book, plan).values().map(name => unconverted_note(name))
 }
 
-fn ignored_packet_note(name: Name) -> Text {
+fn unconverted_note(name: Name) -> Text {
   "The shopping list has a line for {name.text} that doesn't convert to its packet. "
     + "Is a conversion missing?"
 }
 
 // It's on the shopping list with no count of packets, though its name has a packet.
-spec fn is_loose(balance: Balance, book: Book) -> Bool {
+spec fn is_unconverted(balance: Balance, book: Book) -> Bool {
   not balance.bought.is_zero() and balance.packets is none and book.packets.has(balance.name.key)
 }
 
 // The names that have a packet, and yet a line on the shopping list that isn't in packets. Each is
 // spelled as in its first line, whichever that is.
-fn bought_loose(book: Book, plan: Plan) -> Map<NameKey, Name> {
+fn unconverted_names(book: Book, plan: Plan) -> Map<NameKey, Name> {
   claim every key: NameKey {
     result.has(key)
-      == any balance in plan.balances { balance.name.key == key and is_loose(balance, book) }
+      == any balance in plan.balances { balance.name.key == key and is_unconverted(balance, book) }
   }
 
   claim every key, name in result {
     name.key == key and any balance in plan.balances { balance.name == name }
   }
 
-  var listed = Map<NameKey, Name>(), loose = Map<NameKey, Name>()
+  var listed = Map<NameKey, Name>(), unconverted = Map<NameKey, Name>()
   for balance in plan.balances {
     invariant every key, name in listed {
       name.key == key and any line in plan.balances { line.name == name }
@@ -136,10 +137,10 @@ fn bought_loose(book: Book, plan: Plan) -> Map<NameKey, Name> {
     key = balance.name.key
     if balance.bought.is_zero() or not book.packets.has(key) { continue }
     first = listed.get_or_insert(key, balance.name)
-    if balance.packets is none { loose.put(key, first) }
+    if balance.packets is none { unconverted.put(key, first) }
   }
 
-  loose
+  unconverted
 }
 
 // The first spelling of each of the names that's neither a recipe nor an ingredient, sorted.
