@@ -1,8 +1,8 @@
 // Gives each ingredient a converter that knows its own conversions, and no others.
 import ./book { Conversion }
 import ./converter { Converter }
-import ./names { NameKey }
-import ./units { Measure }
+import ./names { Name, NameKey }
+import ./units { Measure, Unit }
 
 pub type Converters { by_name: Map<NameKey, Converter> }
 
@@ -99,3 +99,10 @@ pub fn Converters.learn(given: [Conversion]) -> Converters {
 }
 
 pub fn Converters.of(self, key: NameKey) -> Converter { @by_name.get(key) else Converter() }
+
+// Tells the family which conversion would link two of an ingredient's units.
+pub fn advice(name: Name, from: Unit, to: Unit) -> Text {
+  one = "1 {from.singular}"
+  some_number = "? {to.plural}"
+  "Add `{name.text}: {one.trim()} = {some_number.trim()}` under `conversions`."
+}

@@ -232,9 +232,10 @@ fn Ledger.add_demand(edit self, book: Book, entry: Entry, user: Size?) {
   position = @find_or_open(entry.name, entry.amount.unit)
   edit account = @accounts[position]
   if account.recipe is none and book.recipes.get(entry.name.key) is some(recipe) {
+    advice = conversions.advice(recipe.name, entry.amount.unit, recipe.makes.unit)
     fail entry.place.problem(
       "{recipe.name.text} is measured {how(entry.amount.unit)} here, but {how(recipe.makes.unit)} "
-        + "in its recipe. {conversion_advice(recipe.name, entry.amount.unit, recipe.makes.unit)}"
+        + "in its recipe. {advice}"
     )
   }
 
@@ -253,10 +254,4 @@ fn Ledger.add_stock(edit self, entry: Entry) {
 
 fn how(unit: Unit) -> Text {
   if unit.measure is :count { "by count" } else { "in {unit.plural}" }
-}
-
-pub fn conversion_advice(name: Name, from: Unit, to: Unit) -> Text {
-  one = "1 {from.singular}"
-  some_number = "? {to.plural}"
-  "Add `{name.text}: {one.trim()} = {some_number.trim()}` under `conversions`."
 }

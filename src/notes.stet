@@ -2,7 +2,7 @@
 // finished plan, or be a slip of the pen.
 import ./amount { Amount }
 import ./book { Book }
-import ./ledger
+import ./conversions
 import ./names { Name, NameKey }
 import ./near_matches
 import ./plan { Balance, Plan }
@@ -22,38 +22,46 @@ pub fn write(book: Book, plan: Plan, style: Style) -> List<Text> {
 
   on_stock(plan, style)
     + on_near_matches(plan)
-    + on_unmentioned_conversions(book)
-    + on_unmentioned_markets(book)
-    + on_unmentioned_packets(book)
+    + on_unmentioned_names(book)
     + on_unconverted_lines(book, plan)
 }
 
+// The three kinds are sorted together, by name. A name has several balances if it's measured in
+// ways that don't convert.
 fn on_stock(plan: Plan, style: Style) -> List<Text> {
   var notes = List<Text>()
-
-  // One name has several balances if it's measured in ways that don't convert.
   for namesakes in plan.balances.chunks_by(balance => balance.name.key.folded[..]) {
-    name = namesakes[0].name
-    if namesakes.all(balance => balance.role is :unused) {
-      notes.push("{name.text} is in stock, but no recipe mentions it. {spelling_question}")
-    }
-
-    lacking = namesakes.find_where(balance => is_short(balance))
-    for balance in namesakes {
-      if balance.role is :preparation and not balance.needed.is_zero() and not is_short(balance) {
-        needed = style.write(Amount { value: balance.needed, unit: balance.unit }, :nearest)
-        notes.push("{name.text} needn't be made: the stock covers what's needed ({needed}).")
-      }
-
-      if lacking is some(at) and has_spare_stock(balance) {
-        spare = style.write(Amount { value: balance.left_over, unit: balance.unit }, :down)
-        advice = ledger.conversion_advice(name, namesakes[at].unit, balance.unit)
-        notes.push("Some {name.text} in stock ({spare}) couldn't be counted. {advice}")
-      }
-    }
+    if on_unmentioned_stock(namesakes) is some(note) { notes.push(note) }
+    if on_covered_preparation(namesakes, style) is some(note) { notes.push(note) }
+    notes += on_uncounted_stock(namesakes, style)
   }
 
   notes
+}
+
+fn on_unmentioned_stock(namesakes: [Balance]) -> Text? {
+  if not namesakes.all(balance => balance.role is :unused) { return none }
+  "{namesakes[0].name.text} is in stock, but no recipe mentions it. {spelling_question}"
+}
+
+fn on_covered_preparation(namesakes: [Balance], style: Style) -> Text? {
+  balance = try namesakes.first_where(balance => balance.role is :preparation)
+  if balance.needed.is_zero() or is_short(balance) { return none }
+
+  needed = style.write(Amount { value: balance.needed, unit: balance.unit }, :nearest)
+  "{namesakes[0].name.text} needn't be made: the stock covers what's needed ({needed})."
+}
+
+// Stock that's spare in one measure would have helped if another is short.
+fn on_uncounted_stock(namesakes: [Balance], style: Style) -> List<Text> {
+  lacking = namesakes.first_where(balance => is_short(balance)) else return []
+  name = namesakes[0].name
+  namesakes.filter_map(balance => {
+    if not has_spare_stock(balance) { return none }
+    spare = style.write(Amount { value: balance.left_over, unit: balance.unit }, :down)
+    advice = conversions.advice(name, lacking.unit, balance.unit)
+    "Some {name.text} in stock ({spare}) couldn't be counted. {advice}"
+  })
 }
 
 fn is_short(balance: Balance) -> Bool { balance.stock.is_less_than(balance.needed) }
@@ -82,23 +90,30 @@ fn on_near_matches(plan: Plan) -> List<Text> {
   notes
 }
 
-fn on_unmentioned_conversions(book: Book) -> List<Text> {
-  unmentioned(book.conversions.map(conversion => conversion.name), book).map(name => {
-    "{name.text} has a conversion, but no recipe mentions it. {spelling_question}"
-  })
+fn on_unmentioned_names(book: Book) -> List<Text> {
+  var notes = on_unmentioned(book.conversions.map(line => line.name), "a conversion", book)
+
+  // Without a calendar, no market dates are used.
+  if book.calendar is not none {
+    notes += on_unmentioned(book.markets.map((_, line) => line.name), "market dates", book)
+  }
+
+  notes + on_unmentioned(book.packets.map((_, line) => line.name), "a packet", book)
 }
 
-// Without a calendar, no market dates are used.
-fn on_unmentioned_markets(book: Book) -> List<Text> {
-  if book.calendar is none { return [] }
-  unmentioned(book.markets.map((_, market) => market.name), book).map(name => {
-    "{name.text} has market dates, but no recipe mentions it. {spelling_question}"
-  })
-}
+// The book gives each of the names a `detail`. One that's neither a recipe nor an ingredient gets
+// one note, in its first spelling.
+fn on_unmentioned(names: [Name], detail: Str, book: Book) -> List<Text> {
+  var unmentioned = Map<NameKey, Name>()
+  for name in names { _ = unmentioned.get_or_insert(name.key, name) }
 
-fn on_unmentioned_packets(book: Book) -> List<Text> {
-  unmentioned(book.packets.map((_, packet) => packet.name), book).map(name => {
-    "{name.text} has a packet, but no recipe mentions it. {spelling_question}"
+  for key, recipe in book.recipes {
+    unmentioned.swap_remove(key)
+    for entry in recipe.ingredients { unmentioned.swap_remove(entry.name.key) }
+  }
+
+  unmentioned.values().sorted_by(name => name.key.folded[..]).map(name => {
+    "{name.text} has {detail}, but no recipe mentions it. {spelling_question}"
   })
 }
 
@@ -141,17 +156,4 @@ fn unconverted_names(book: Book, plan: Plan) -> Map<NameKey, Name> {
   }
 
   unconverted
-}
-
-// The first spelling of each of the names that's neither a recipe nor an ingredient, sorted.
-fn unmentioned(names: [Name], book: Book) -> List<Name> {
-  var unused = Map<NameKey, Name>()
-  for name in names { _ = unused.get_or_insert(name.key, name) }
-
-  for key, recipe in book.recipes {
-    unused.swap_remove(key)
-    for entry in recipe.ingredients { unused.swap_remove(entry.name.key) }
-  }
-
-  unused.values().sorted_by(name => name.key.folded[..])
 }
