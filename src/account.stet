@@ -2,6 +2,7 @@
 import ./amount { Amount }
 import ./book { Book, Entry, Recipe }
 import ./converter { Converter }
+import ./fraction { Fraction }
 import ./names { Name, NameKey }
 import ./order
 import ./ratio { Ratio }
@@ -20,6 +21,11 @@ pub data Account {
   packet: Amount? = none,
   demands: List<Demand> = [],
   stock: List<Entry> = [],
+}
+
+// Returns how many of `unit` an amount of the thing is.
+pub fn Thing.in_unit(self, amount: Amount, unit: Unit) -> Fraction {
+  @converter.convert(amount, unit) else panic("an account's amounts convert to each other")
 }
 
 pub spec fn Thing.is_measured_in(self, unit: Unit) -> Bool {

@@ -9,6 +9,14 @@ pub fn book_of(text: Str) -> Book { Book.read([("f", text)]) }
 
 pub fn plan_of(text: Str) -> Plan { Plan.of(book_of(text)) }
 
+// Each is the name and unit, and then what's needed, in stock, bought and left over.
+pub fn balances_of(text: Str) -> List<Text> {
+  plan_of(text).balances.map(b => {
+    figures = [b.needed, b.stock, b.bought, b.left_over].map(value => value.mixed_number())
+    "{b.name.text} ({b.unit.singular}) {figures.join(", ")}"
+  })
+}
+
 pub fn page_of(text: Str, style: Style = :kitchen) -> Text { page_for([("f", text)], style) }
 
 // The page, or else the mistake with its place.

@@ -50,8 +50,7 @@ pub fn working_order(book: Book) -> List<Recipe> {
   positions.map(position => recipes[position])
 }
 
-// Puts some of the recipes in the working order that they'd have if the book had no others. That
-// isn't always their order in the whole book, where a recipe pulls those that it calls for forward.
+// Puts some of the recipes in the working order that they'd have if the book had no others.
 pub fn among(book: Book, keys: Set<NameKey>) -> Set<NameKey> {
   is_kept = book.recipes.map((key, _) => keys.has(key))
   calls = calls_among(book).filter(((user, at)) => is_kept[user] and is_kept[at])

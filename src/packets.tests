@@ -1,6 +1,7 @@
-// Buying in whole packets, as the page shows it.
+// Buying in whole packets. The notes on them are tested in notes.tests, and each day's share of
+// them in purchases.tests.
 import server/scenarios
-import ./helpers { page_of, rows_under }
+import ./helpers { balances_of, page_of, rows_under }
 import ./main { expect_mistake, expect_page }
 import ./calendar_model { Dates }
 import ./page_reader { add_row, lower_rows, number }
@@ -102,6 +103,16 @@ test "totals are in the packet's unit, and enough stock buys no packet" with sce
 
     """
   expect_page(text, expected)
+}
+
+test "a packet counts just for what converts to its unit" {
+  text = "recipe a\n makes 1\n oil: 1 l\n oil: 230 g\nwant\n a: 1\npackets\n oil: 1 tin\n"
+  unconverted: List<Text> = ["oil (l) 1, 0, 1, 0", "oil (g) 230, 0, 230, 0"]
+  expect balances_of(text)[1..] == unconverted
+
+  in_tins = text + "conversions\n oil: 1 tin = 4 l\n"
+  expect balances_of(in_tins)[1..] == ["oil (tin) 1/4, 0, 1, 3/4", unconverted[1]]
+  expect balances_of(in_tins + " oil: 1 l = 920 g")[1..] == ["oil (tin) 5/16, 0, 1, 11/16"]
 }
 
 test "a packet is written like any amount to buy, and its count in full" {

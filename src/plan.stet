@@ -10,10 +10,11 @@ import ./conversions { is_faithful }
 import ./converter
 import ./fraction { Fraction }
 import ./ledger
-import ./names { Name, NameKey }
+import ./names { Name }
 import ./order
 import ./ratio { Ratio }
-import ./scale { Scale, holds_amounts, holds_packet, natural_unit, per_batch_of }
+import ./scale { Scale, holds_amounts, holds_packet, per_batch_of }
+import ./total_unit
 import ./units { Unit }
 
 // Where some of a thing goes: into the recipe named `user`, or if that's none, onto the shelf.
@@ -81,7 +82,7 @@ pub fn Plan.of(book: Book) -> Plan {
   scales = accounts.map(account => Scale.of(account))
   pools = List.filled_by(accounts.size, at => scales[at].pool(accounts[at]))
   outcomes = batches.settle_all(pools)
-  turns = turns_of(book, accounts, outcomes)
+  turns = total_unit.turns_of(book, accounts, outcomes)
   var balances = List.filled_by(
     accounts.size,
     at => balance_of(accounts[at], scales[at], pools[at], outcomes[at], turns),
@@ -175,17 +176,6 @@ fn steps_for(accounts: [Account], outcomes: [Outcome], balances: [Balance]) -> L
   steps
 }
 
-// Each account's turn among the recipes that are made, or none if its name isn't one of them.
-fn turns_of(book: Book, accounts: [Account], outcomes: [Outcome]) -> List<Int?> {
-  var made = Set<NameKey>()
-  for at, account in accounts {
-    if not outcomes[at].batches.is_zero() { made.add(account.thing.name.key) }
-  }
-
-  in_order = order.among(book, made)
-  accounts.map(account => in_order.position(account.thing.name.key))
-}
-
 fn balance_of(
   account: Account,
   scale: Scale,
@@ -197,7 +187,7 @@ fn balance_of(
   claim if account.is_measured_alike() { account.thing.is_measured_in(result.unit) }
 
   thing = account.thing
-  unit = natural_unit(account, turns)
+  unit = total_unit.of(account, turns)
   Balance {
     thing: proof_only(thing),
     name: thing.name,

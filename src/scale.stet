@@ -6,6 +6,7 @@ import ./batches { WholeSize, Pool, Use }
 import ./converter
 import ./fraction { Fraction }
 import ./ratio { Ratio }
+import ./total_unit
 import ./units { Unit }
 
 // A unit to count one account in, and a denominator over which all of its amounts are whole
@@ -50,59 +51,20 @@ pub fn Scale.of(account: Account) -> Scale {
   if account.recipe is some(recipe) { amounts.push(recipe.makes) }
   if account.packet is some(packet) { amounts.push(packet) }
 
-  unit = first_unit(account)
+  // Any of the account's units would do. One that the totals are in saves converting them back.
+  unit = total_unit.stated(account) else account.demands[0].amount.unit
   var denominator = Nat.from_u64(1)
   for amount in amounts {
-    denominator = in_unit(account.thing, amount, unit).common_denominator(denominator)
+    denominator = account.thing.in_unit(amount, unit).common_denominator(denominator)
   }
 
   Scale { unit, denominator }
 }
 
-fn first_unit(account: Account) -> Unit {
-  claim if account.is_measured_alike() { account.thing.is_measured_in(result) }
-
-  if account.packet is some(packet) { return packet.unit }
-  if account.recipe is some(recipe) { return recipe.makes.unit }
-  if account.stock.first() is some(entry) { return entry.amount.unit }
-  account.demands[0].amount.unit
-}
-
-// The unit that the family would think of first: the packet's, the yield's, the stock's or the
-// largest use's. Only the accounts that are made have `turns`, and only their uses count. The
-// earliest wins a tie.
-pub fn natural_unit(account: Account, turns: [Int?]) -> Unit {
-  claim if account.is_measured_alike() { account.thing.is_measured_in(result) }
-  claim if account.packet is some(packet) { result == packet.unit }
-
-  first = first_unit(account)
-  if account.packet is not none or account.recipe is not none or not account.stock.is_empty() {
-    return first
-  }
-
-  var unit = first, largest = Fraction.whole(Nat.zero()), earliest = 0
-  for demand in account.demands {
-    user = demand.user else panic("only something with a recipe is wanted")
-    turn = turns[user] else continue
-    size = in_unit(account.thing, demand.amount, first)
-    if largest.is_less_than(size) or (size == largest and turn < earliest) {
-      unit = demand.amount.unit
-      largest = size
-      earliest = turn
-    }
-  }
-
-  unit
-}
-
-fn in_unit(thing: Thing, amount: Amount, unit: Unit) -> Fraction {
-  thing.converter.convert(amount, unit) else panic("an account's amounts convert to each other")
-}
-
 fn Scale.numerator(self, thing: Thing, amount: Amount) -> Nat {
   claim thing.worth(amount).is_multiple(result.value(), @part(thing))
 
-  value = in_unit(thing, amount, @unit)
+  value = thing.in_unit(amount, @unit)
   numerator = value.numerator_over(@denominator)
   proof counts_parts(self, thing, value, numerator.value())
   proof ratio.same_multiples_are_equal(
@@ -123,7 +85,7 @@ pub fn Scale.fraction(self, thing: Thing, numerator: Nat, unit: Unit) -> Fractio
   proof counts_parts(self, thing, counted.value, numerator.value())
   if unit == @unit { return counted.value }
 
-  value = in_unit(thing, counted, unit)
+  value = thing.in_unit(counted, unit)
   proof ratio.compare_alike(
     thing.worth(counted),
     thing.worth(Amount { value, unit }),
