@@ -4,7 +4,7 @@ part plan_rules, proofs/balances, proofs/steps
 import big { Nat }
 import ./account { Account, Thing, are_in_order, have_accounts, lines_of }
 import ./amount { Amount }
-import ./batches { Outcome, Pool, Use }
+import ./batches { Outcome, Pool, Use, WholeSize }
 import ./book { Book, Entry, Recipe }
 import ./conversions { is_faithful }
 import ./converter
@@ -26,6 +26,13 @@ pub type Role = preparation | ingredient | unused
 // How a thing is sold, and how many of those are bought, which may be none.
 pub data Packets { size: Amount, count: Nat }
 
+// How many parts of a thing one line of a step calls for. `step` is a position in the plan's steps.
+pub data Need { step: Size, parts: Nat }
+
+// What a calendar needs in order to spread a purchase over its days. The amounts are whole numbers
+// of one `part`, which is in the balance's unit.
+pub data Breakdown { part: Fraction, needs: List<Need>, stock: Nat, packet_size: WholeSize? }
+
 // What becomes of one thing. The fractions are in `unit`.
 pub data Balance {
   thing: ProofOnly<Thing>,
@@ -37,6 +44,7 @@ pub data Balance {
   bought: Fraction,
   left_over: Fraction,
   packets: Packets?,
+  breakdown: Box<Breakdown>?,  // only if some is bought, and the book has a calendar
 }
 
 // `scaled` is the recipe for all of the batches together.
@@ -83,9 +91,10 @@ pub fn Plan.of(book: Book) -> Plan {
   pools = List.filled_by(accounts.size, at => scales[at].pool(accounts[at]))
   outcomes = batches.settle_all(pools)
   turns = total_unit.turns_of(book, accounts, outcomes)
+  runs = book.calendar.map(_ => runs_of(outcomes))
   var balances = List.filled_by(
     accounts.size,
-    at => balance_of(accounts[at], scales[at], pools[at], outcomes[at], turns),
+    at => balance_of(accounts[at], scales[at], pools[at], outcomes[at], turns, runs),
   )
   steps = steps_for(accounts, outcomes, balances)
 
@@ -176,12 +185,28 @@ fn steps_for(accounts: [Account], outcomes: [Outcome], balances: [Balance]) -> L
   steps
 }
 
+// The step in which an account's batches are made.
+type Run { step: Size, batches: Nat }
+
+// Each account's run, or none if it isn't made. As in `steps_for`, the last account goes first.
+fn runs_of(outcomes: [Outcome]) -> List<Run?> {
+  var runs = List<Run?>.filled(outcomes.size, none), step = 0
+  for at, outcome in reverse outcomes {
+    if outcome.batches.is_zero() { continue }
+    runs[at] = Run { step, batches: outcome.batches }
+    step += 1
+  }
+
+  runs
+}
+
 fn balance_of(
   account: Account,
   scale: Scale,
   pool: Pool,
   outcome: Outcome,
   turns: [Int?],
+  runs: List<Run?>?,
 ) -> Balance {
   claim result.reports(account, pool, outcome, scale.part(account.thing))
   claim if account.is_measured_alike() { account.thing.is_measured_in(result.unit) }
@@ -198,7 +223,29 @@ fn balance_of(
     bought: scale.fraction(thing, outcome.bought, unit),
     left_over: scale.fraction(thing, outcome.left_over, unit),
     packets: account.packet.map(size => Packets { size, count: outcome.packets }),
+    breakdown: breakdown_of(thing, scale, pool, outcome, unit, runs),
   }
+}
+
+// There are only `runs` if the book has a calendar.
+fn breakdown_of(
+  thing: Thing,
+  scale: Scale,
+  pool: Pool,
+  outcome: Outcome,
+  unit: Unit,
+  runs: List<Run?>?,
+) -> Box<Breakdown>? {
+  by_account = try runs
+  if outcome.bought.is_zero() { return none }
+
+  needs = pool.uses.filter_map(use => {
+    run = try by_account[use.user]
+    Need { step: run.step, parts: use.per_batch.mul(run.batches) }
+  })
+
+  part = scale.fraction(thing, Nat.from_u64(1), unit)
+  Box.of(Breakdown { part, needs, stock: pool.stock, packet_size: pool.packet_size })
 }
 
 fn role_of(account: Account) -> Role {
