@@ -60,10 +60,6 @@ pub spec fn is_in_whole_packets(pool: Pool, outcome: Outcome) -> Bool {
 
 // Each pool has to come after those that use it, so that all of its demand is known by its turn.
 pub fn settle_all(pools: [Pool]) -> List<Outcome> {
-  require every at, pool in pools {
-    every use in pool.uses { use.user < at }
-  }
-
   proved require every at, pool in pools {
     every use in pool.uses { use.user < at }
   }

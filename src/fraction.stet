@@ -57,10 +57,6 @@ pub fn Fraction.is_less_than(self, other: Fraction) -> Bool {
 }
 
 pub fn Fraction.times(self, other: Fraction) -> Fraction {
-  claim result.equals_ratio(
-    @numerator.value() * other.numerator.value(),
-    @denominator.value() * other.denominator.value(),
-  )
   claim result.exact().equals(@exact().times(other.exact()))
   claim result.is_zero() == (@is_zero() or other.is_zero())
 
@@ -69,10 +65,6 @@ pub fn Fraction.times(self, other: Fraction) -> Fraction {
 
 pub fn Fraction.over(self, other: Fraction) -> Fraction {
   require not other.is_zero()
-  claim result.equals_ratio(
-    @numerator.value() * other.denominator.value(),
-    @denominator.value() * other.numerator.value(),
-  )
   claim result.exact().times(other.exact()).equals(@exact())
   claim result.is_zero() == @is_zero()
 

@@ -48,7 +48,7 @@ type Ledger {
   }
   claim every account in @accounts {
     every user: Size? {
-      account.asked_by(user) == account.thing.amounts_in(lines_in(@asked, user))
+      account.asked_by(user) == account.thing.amounts_in(lines_asked_by(@asked, user))
     }
   }
 
@@ -104,7 +104,7 @@ pub fn accounts_of(book: Book) -> List<Account> {
   spec set_up = ledger
   for at, entry in book.wanted {
     invariant every user: Size? {
-      lines_in(ledger.asked, user) == if user is none { book.wanted[..at] } else { [] }
+      lines_asked_by(ledger.asked, user) == if user is none { book.wanted[..at] } else { [] }
     }
 
     if not book.recipes.has(entry.name.key) {
@@ -115,9 +115,9 @@ pub fn accounts_of(book: Book) -> List<Account> {
   }
 
   for user, recipe in reverse recipes {
-    invariant lines_in(ledger.asked, none) == book.wanted
+    invariant lines_asked_by(ledger.asked, none) == book.wanted
     invariant every other: Size {
-      lines_in(ledger.asked, other)
+      lines_asked_by(ledger.asked, other)
         == if user <= other < recipes.size { recipes[other].ingredients } else { [] }
     }
 
@@ -134,13 +134,13 @@ pub fn accounts_of(book: Book) -> List<Account> {
   }
 
   prove every user: Size? {
-    lines_in(ledger.asked, user) == lines_of(user, book, ledger.accounts)
+    lines_asked_by(ledger.asked, user) == lines_of(user, book, ledger.accounts)
   }
 
   prove every user: Size? {
     have_accounts(lines_of(user, book, ledger.accounts), ledger.accounts)
   } by {
-    filed_lines_have_accounts(ledger, lines_in(ledger.asked, user))
+    filed_lines_have_accounts(ledger, lines_asked_by(ledger.asked, user))
   }
 
   proof filed_lines_have_accounts(ledger, book.stock)
@@ -207,8 +207,8 @@ fn Ledger.add_ingredients(edit self, book: Book, recipe: Recipe, user: Size) {
   proved require every listed in @recipes { book.recipes.has(listed.name.key) }
   claim if succeeds {
     every other: Size? {
-      lines_in(@asked, other)
-        == lines_in(old @asked, other) + if other == user { recipe.ingredients } else { [] }
+      lines_asked_by(@asked, other)
+        == lines_asked_by(old @asked, other) + if other == user { recipe.ingredients } else { [] }
     }
   }
 
@@ -216,8 +216,9 @@ fn Ledger.add_ingredients(edit self, book: Book, recipe: Recipe, user: Size) {
 
   for at, entry in recipe.ingredients {
     invariant every other: Size? {
-      lines_in(@asked, other)
-        == lines_in(old @asked, other) + if other == user { recipe.ingredients[..at] } else { [] }
+      lines_asked_by(@asked, other)
+        == lines_asked_by(old @asked, other)
+          + if other == user { recipe.ingredients[..at] } else { [] }
     }
 
     @add_demand(book, entry, user)

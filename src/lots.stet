@@ -14,7 +14,7 @@ pub spec fn total_by(day: Int, lots: [Lot]) -> Int {
 pub spec fn total_of(lots: [Lot]) -> Int { lots.sum(lot => lot.amount.value()) }
 
 // Each lot is on a later day than those before it.
-pub spec fn are_in_order(lots: [Lot]) -> Bool {
+pub spec fn are_in_date_order(lots: [Lot]) -> Bool {
   every later in 0..lots.size {
     every earlier in 0..later { lots[earlier].day < lots[later].day }
   }
@@ -34,10 +34,7 @@ pub fn day_by_day(needs: [Lot], stock: Nat) -> List<Lot> {
     total_by(day, result) == max(total_by(day, needs) - stock.value(), 0)
   }
 
-  claim every later in 0..result.size {
-    every earlier in 0..later { result[earlier].day < result[later].day }
-  }
-
+  claim are_in_date_order(result)
   claim every lot in result { lot.amount.value() > 0 }
 
   in_order = needs.sorted_by(lot => lot.day)
@@ -49,10 +46,7 @@ pub fn day_by_day(needs: [Lot], stock: Nat) -> List<Lot> {
       total_by(day, bought) == max(total_by(day, in_order[..at]) - stock.value(), 0)
     }
 
-    invariant every later in 0..bought.size {
-      every earlier in 0..later { bought[earlier].day < bought[later].day }
-    }
-
+    invariant are_in_date_order(bought)
     invariant every lot in bought {
       lot.amount.value() > 0 and at > 0 and lot.day <= in_order[at - 1].day
     }
@@ -90,8 +84,8 @@ pub fn all_at_once(needs: [Lot], stock: Nat) -> List<Lot> {
 // Turns the lots that are lacking, in order of their days, into whole packets. What one day's
 // packets have to spare goes to the next, so no more are bought than if it were all on one day.
 pub fn in_packets(lacking: [Lot], size: WholeSize) -> List<Lot> {
-  proved require are_in_order(lacking)
-  claim are_in_order(result)
+  proved require are_in_date_order(lacking)
+  claim are_in_date_order(result)
   claim every lot in result {
     lot.amount.value() > 0 and lot.amount.value() % size.value() == 0
   }

@@ -2,7 +2,7 @@
 part of ledger
 
 // The lines in `asked` that are for `user`.
-spec fn lines_in(asked: [(Size?, Entry)], user: Size?) -> [Entry] {
+spec fn lines_asked_by(asked: [(Size?, Entry)], user: Size?) -> [Entry] {
   asked.filter(line => line.0 == user).map(line => line.1)
 }
 
