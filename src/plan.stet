@@ -1,5 +1,5 @@
 // Works out the season's plan, in exact amounts.
-part plan_rules, proofs/balances, proofs/steps
+part plan_rules, proofs/balances, proofs/plan, proofs/steps
 
 import big { Nat }
 import ./account { Account, Thing, are_in_order, have_accounts, lines_of }
@@ -69,6 +69,7 @@ pub fn Plan.of(book: Book) -> Plan {
     }
   }
 
+  // Whatever a packet counts for is bought in whole packets.
   claim if succeeds {
     every balance in result.balances { balance.is_in_whole_packets(book) }
   }
@@ -97,67 +98,8 @@ pub fn Plan.of(book: Book) -> Plan {
     at => balance_of(accounts[at], scales[at], pools[at], outcomes[at], turns, runs),
   )
   steps = steps_for(accounts, outcomes, balances)
+  proof plan_is_right(book, accounts, scales, pools, outcomes, balances, steps)
 
-  // From here to the sort is all proof.
-  proof steps_are_right(steps, book, accounts, outcomes, 0)
-
-  // Each pool's numbers are its account's amounts and its packet, counted in one small part.
-  prove every at, account in accounts {
-    holds_amounts(pools[at], account, scales[at].part(account.thing))
-  }
-
-  prove every at, account in accounts {
-    holds_packet(pools[at], account, scales[at].part(account.thing))
-  }
-
-  prove every at, account in accounts {
-    account.recipe is not none or outcomes[at].batches.value() == 0
-  }
-
-  prove every at, balance in balances {
-    balance.adds_up(book, steps)
-      and balance.is_enough(book, steps)
-      and balance.is_thrifty(book, steps)
-  } by {
-    pool_stands_for_lines(
-      book,
-      steps,
-      accounts,
-      outcomes,
-      at,
-      pools[at],
-      scales[at].part(accounts[at].thing),
-    )
-    balance_is_right(
-      balance,
-      book,
-      steps,
-      accounts[at],
-      pools[at],
-      outcomes[at],
-      scales[at].part(accounts[at].thing),
-    )
-  }
-
-  prove every at, balance in balances { balance.is_in_whole_packets(book) } by {
-    packets_are_whole(
-      balance,
-      book,
-      accounts[at],
-      pools[at],
-      outcomes[at],
-      scales[at].part(accounts[at].thing),
-    )
-  }
-
-  proof step_lines_have_accounts(steps, book, accounts)
-  spec lines = book.stock + book.wanted + lines_in(steps) + yields_of(steps)
-  prove lines_of(none, book, accounts) == book.wanted
-  prove have_accounts(lines, accounts)
-  prove every at, balance in balances { identical(balance.thing, accounts[at].thing) }
-  prove have_balances(lines, balances)
-  prove are_apart(balances)
-  prove every balance in balances { balance.describes_its_thing(book) }
   balances.sort_by(balance => balance.name.key.folded[..])
   Plan { steps, balances }
 }

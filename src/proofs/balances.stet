@@ -300,10 +300,12 @@ proof fn balance_is_right(
   require balance.reports(account, pool, outcome, part),
     lines_match_pool(account.thing, book, steps, pool, outcome, part)
   require batches.is_balanced(pool, outcome), batches.is_thrifty(pool, outcome)
+  require batches.is_in_whole_packets(pool, outcome)
   require account.packet == account.thing.packet_in(book.packets), holds_packet(pool, account, part)
   claim balance.adds_up(book, steps)
     and balance.is_enough(book, steps)
     and balance.is_thrifty(book, steps)
+  claim balance.is_in_whole_packets(book)
 
   thing = account.thing
   (needed, bought, left_over) =
@@ -336,6 +338,11 @@ proof fn balance_is_right(
       size.value(),
       part,
     )
+
+    count = outcome.packets.value()
+    in_packets = thing.worth(packet).times(ratio.whole(count))
+    ratio.multiples_scale(in_packets, thing.worth(packet), count, size.value(), part)
+    ratio.same_multiples_are_equal(in_packets, balance.worth(balance.bought), bought, part)
   }
 
   if not thing.amounts_in(yields_of(steps)).is_empty()
@@ -348,26 +355,5 @@ proof fn balance_is_right(
       size.value(),
       part,
     )
-  }
-}
-
-proof fn packets_are_whole(
-  balance: Balance,
-  book: Book,
-  account: Account,
-  pool: Pool,
-  outcome: Outcome,
-  part: Ratio,
-) {
-  require balance.reports(account, pool, outcome, part), batches.is_in_whole_packets(pool, outcome)
-  require account.packet == account.thing.packet_in(book.packets), holds_packet(pool, account, part)
-  claim balance.is_in_whole_packets(book)
-
-  if account.packet is some(packet) and pool.packet_size is some(size) {
-    count = outcome.packets.value()
-    one = account.thing.worth(packet)
-    all = one.times(ratio.whole(count))
-    ratio.multiples_scale(all, one, count, size.value(), part)
-    ratio.same_multiples_are_equal(all, balance.worth(balance.bought), outcome.bought.value(), part)
   }
 }
