@@ -342,6 +342,8 @@ proof fn balance_is_right(
     count = outcome.packets.value()
     in_packets = thing.worth(packet).times(ratio.whole(count))
     ratio.multiples_scale(in_packets, thing.worth(packet), count, size.value(), part)
+
+    // The packets and what's bought are the same number of parts.
     ratio.same_multiples_are_equal(in_packets, balance.worth(balance.bought), bought, part)
   }
 

@@ -63,9 +63,6 @@ proof fn plan_is_right(
   claim every balance in balances { balance.describes_its_thing(book) }
 
   steps_are_right(steps, book, accounts, outcomes, 0)
-  prove every at, account in accounts {
-    account.recipe is not none or outcomes[at].batches.value() == 0
-  }
 
   prove every at, balance in balances {
     balance.adds_up(book, steps)
