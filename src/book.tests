@@ -108,6 +108,10 @@ pub const every_kind_of_line = nested + "\n\n" + """
     eggplants: 2027-09-20 to 2027-10-31
   """
 
+test "a file that's cut short in an amount is still read" {
+  expect show_all(book_of("stock\n sugar: 700 g".trim_suffix("0 g")).stock) == "sugar 70"
+}
+
 test "market dates for a preparation are reported before a packet for one" {
   text = "packets\n jam: 1\nmarket\n jam: 2027-08-01 to 2027-08-31\nrecipe jam\n makes 1\n figs: 1"
   expect complaint(text) == "f:4: jam has a recipe, at f:5, so it can't have market dates"

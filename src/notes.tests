@@ -121,6 +121,13 @@ test "market dates get a note unless a recipe mentions the name, made or not" {
   ]
 }
 
+test "a recipe that isn't made can hide a misspelling from the notes on markets and packets" {
+  text = "recipe jam\n makes 1\n fig: 1 kg\nwant\n jam: 1\npackets\n figs: 5 kg\n"
+    + "calendar\n from 2027-09-04\nmarket\n figs: 2027-10-01 to 2027-10-02\n"
+  expect notes_on(text).size == 2
+  expect notes_on(text + "recipe paste\n makes 1\n figs: 1 kg") == []
+}
+
 test "a packet whose name no recipe mentions gets a note" with scenarios {
   text = """
     recipe fig jam

@@ -53,6 +53,11 @@ test "what's covered by stock holds nothing back" {
   expect spans_in(makdous + september + stock) == ["makdous Wed 2027-09-01, Fri 2027-09-03"]
 }
 
+test "a step waits for a preparation that's made, even if the stock covers that step" {
+  for_the_shelf = "stock\n paste: 1 kg\nwant\n paste: 500 g\n"
+  expect spans_in(makdous + september + for_the_shelf) == spans_in(makdous + september)
+}
+
 test "a market binds a step whose own line is in stock, in another measure, or zero" {
   line = each("eggplants: 1 g", "eggplants: 2 crates", "eggplants: 0 g")
   dip =

@@ -79,6 +79,8 @@ test "words that only resemble a standard unit are a measure of their own" {
   expect unit(name).measure == :other(name)
 }
 
+expect unit("كيلو").measure == :other("كيلو")
+
 expect unit("").measure is :count
 
 test "a kilogramme is a kg, in a recipe and in a packet" with scenarios {
