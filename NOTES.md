@@ -31,7 +31,6 @@ None.
 ## Other rules
 
 ### Files and lines
-- A file that's named twice on the command line is refused, since its stock would count twice.
 - Lines end with LF or CR LF. Any other line break inside a line, such as a lone CR, is a mistake.
 - Invisible characters, such as the direction marks that editors put around Arabic, are ignored.
 - Only the first mistake that's found is reported. Of the comments that are mistakes, that's the

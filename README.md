@@ -1,21 +1,17 @@
 # mouneh
 
-Plans a fall's preserving. It reads recipes that contain other recipes, the jars wanted and the
-stock on hand. It prints the scaled recipes in working order, a shopping list and the leftovers.
-All the demand for a shared preparation is added up before it's rounded to whole batches.
-Told how things are sold, it buys whole packets. Given a calendar, it also says what to buy and
-start on each day.
+This command plans a family's mouneh, the store of preserves that's put up each fall. Such recipes
+nest: stuffed eggplants call for a filling, which calls for pepper paste, which also goes into other
+jars. You write down your recipes, the jars that you want and the stock that you have. The command
+prints the scaled recipes in the order to make them, a shopping list and the leftovers.
 
-    stet build
-    tmp/main example/recipes.txt example/this-fall.txt
-    tmp/main --exact example/recipes.txt example/this-fall.txt
+All the demand for a shared preparation is added up before it's rounded to whole batches. If you say
+how things are sold, the list is in whole packets. If you give a calendar, the page also says what
+to buy and start on each day.
 
-It exits with 1 for a mistake in a file, which it names by line, with 2 for a wrong command line or
-a file that can't be read, and with 3 if the output couldn't be written. It changes no files.
+## Planning a season
 
-## Writing the files
-
-Files are UTF-8 text. Sections may come in any order, in one file or several.
+Save this as `fall.txt`:
 
 ```text
 recipe makdous
@@ -29,6 +25,7 @@ recipe makdous
 
 recipe pepper paste
   makes 500 g
+  takes 7 days             # This only matters on a calendar.
   red peppers: 3 kg
 
 conversions
@@ -42,7 +39,12 @@ stock
   walnuts: 500 g
 ```
 
-That prints:
+Then, in this project's folder, build the command and run it:
+
+    stet build
+    tmp/main fall.txt
+
+It prints this page:
 
 ```text
 WORKING ORDER
@@ -74,53 +76,38 @@ makdous       1 jar
 pepper paste  100 g
 ```
 
-- **Recipes** give the amounts for one batch. Lines after `>` are the method, and aren't scaled.
-  Whatever has no recipe is bought.
-- **Names** may be in any script. Case and extra spaces don't matter, but the spelling has to match:
-  `rose water` isn't `rosewater`, and accents, vowel marks and apostrophes count. A misspelled
-  preparation has no recipe, so it lands on the shopping list in place of its ingredients.
-- **Near matches** get a note: a name on the shopping list is compared with every recipe's, made or
-  not, by its letters and digits alone, ignoring case, accents and vowel marks. They nearly match if
-  they're then the same. If the recipe's name has five or more letters and digits, they also do if
-  one is added, dropped or changed, or two neighbors are swapped. A name gets one note, for the
-  recipe that sorts first. So two slips (`peper past`), or one in a short name (`jem` for `jam`),
-  get no note, and a different thing (`brine 3` beside `brine 1`) may get one.
-- **Comments** run from a `#` that begins a word to the end of the line, except in the method. A
-  digit straight after that `#`, in any script, is a mistake. Write a grade with no space before it,
-  as in `bulgur#2`, and a comment with a space after it, as in `# 2 jars`.
-- **A heading that's commented out** is a mistake if its lines aren't, since they'd join the section
-  above. That's a comment at the margin which, without its leading `#` signs and spaces, would be a
-  `want`, `stock`, `conversions`, `packets`, `calendar` or `market` heading, when the next line
-  that's neither blank nor a comment is indented. A whole section can be commented out. The rule
-  misses a heading that's deleted, one with a space before its `#`, one with more words, as in
-  `# packets for later`, and `# recipe NAME`.
-- **A nested preparation's first line that's commented out** is a mistake too, since its recipe would
-  go to the ingredient above. So a line with only a comment, between an ingredient and the first
-  line under it, has to be indented further than that ingredient. The rule misses a first line
-  that's deleted, or whose `#` is typed further in. Nor does it apply if the ingredient above has
-  lines of its own: the stray lines are then refused for bringing a second `makes`, but if that's
-  commented out too, they join the recipe above. Any other comment is allowed, such as one
-  ingredient commented out at the margin.
-- **Numbers** look like `3`, `1.5`, `1/3`, `1 1/2`, `1½` or `١٢`.
+An amount says "about" if it was rounded. The shopping list is rounded up, the leftovers down, and
+the recipes to the nearest. `tmp/main --exact fall.txt` prints fractions, and rounds nothing. If the
+page ends with notes, read them before you shop, since they often point to a misspelled name.
+
+You can keep the recipes in one file and each year's jars in another, as this larger example does:
+
+    tmp/main example/recipes.txt example/this-fall.txt
+
+## Writing the files
+
+Files are UTF-8 text, and the command never changes them. Each section has a heading at the margin,
+with its lines indented under it. Sections may come in any order, in one file or several.
+
+- **A recipe** gives the amounts for one batch, and `makes` says what that batch yields. Lines that
+  begin with `>` are the method, and aren't scaled. Whatever has no recipe is bought.
+- **`want`** lists what you want on the shelf, and **`stock`** lists what you already have.
+- **Numbers** look like `3`, `1.5`, `1/3`, `1 1/2`, `1½` or `١٢`. Write all of a number in figures,
+  as in `1 1/2 kg`, and not as `1 and a half kg`.
 - **Units** of weight are g, kg, oz and lb. Those of volume are ml, l, tsp (5 ml), tbsp (15 ml) and
   cup (240 ml). They can be spelled out. Other words, such as `jars`, `ratl` or `heaped tsp`, are a
   unit of their own, and a bare number is a count.
-- **An amount that's partly in words** is a mistake, since only its figures would be scaled. Write
-  `1 1/2 kg`, and not `1 and a half kg`. It's found by one of these as a whole word of the unit, in
-  any case, stretched or not, and with or without Arabic vowel marks: `and`, `plus`, `minus`, `or`,
-  `et`, `و`, `ونص`, `ونصف`, `وربع`, `وثلث`. Names and methods may have them. Any other wording is
-  still taken for a unit, so twice `1 kg less a spoon` is `2 kg less a spoon`, and `1 كيلو إلا ربع`
-  and `1 كيلو وثلثين` go wrong likewise.
 - **Conversions** are for one ingredient, work both ways, and chain. Without one, weight, volume,
-  counts and other units stay apart: something bought gets a line for each, stock that would have
-  helped gets a note, and a preparation that doesn't convert to its yield is a mistake. A name
-  that has a conversion but is neither a recipe nor an ingredient of one, made or not, gets a note.
-- **Printed amounts** say "about" if they were rounded: up on the shopping list, down for leftovers,
-  and to the nearest in recipes. `--exact` prints fractions, and rounds nothing.
+  counts and other units stay apart. Something that's bought then gets a line for each, and a
+  preparation that doesn't convert to its yield is a mistake.
+- **Names** may be in any script. Case and extra spaces don't matter, but the spelling has to match:
+  `rose water` isn't `rosewater`, and accents, vowel marks and apostrophes count.
+- **Comments** run from a `#` that begins a word to the end of the line, except in the method. To
+  comment out a section or a nested preparation, put a `#` on each of its lines.
 
 ## Buying whole packets
 
-Add this section to the file above:
+To say how things are sold, save this as `packets.txt`:
 
 ```text
 packets
@@ -128,7 +115,7 @@ packets
   walnuts: 200 g
 ```
 
-The page then ends:
+The page from `tmp/main fall.txt packets.txt` then ends like this:
 
 ```text
 SHOPPING LIST
@@ -148,14 +135,11 @@ walnuts         150 g
 - **A name with a packet** is bought in the fewest whole packets that cover what's lacking, or not
   at all if the stock is enough. Its totals are in the packet's unit, whatever its stock is in.
 - **A packet counts for** whatever converts to its unit. A line that doesn't convert is bought as if
-  there were no packet, and its name gets a note. So does sugar by weight with a packet of
-  `1 kg bag`, which is a unit of its own, and a recipe in `cans` with a packet of `1 can`.
-- **Mistakes** are a packet of zero, a name's second packet, and a packet for something with a
-  recipe. A packet whose name no recipe mentions gets a note.
+  there were no packet, and its name gets a note.
 
 ## Putting it on a calendar
 
-In the first file, add `takes 7 days` to the recipe for pepper paste, and these two sections:
+To say when you work and when things are at market, save this as `calendar.txt`:
 
 ```text
 calendar
@@ -166,7 +150,8 @@ market
   baby eggplants: 2027-09-20 to 2027-10-31    # Both ends are included.
 ```
 
-The page then goes on, after the leftovers and before any notes:
+The page from `tmp/main fall.txt calendar.txt` then has this after the leftovers, and before any
+notes:
 
 ```text
 CALENDAR
@@ -189,22 +174,103 @@ Sat 2027-09-25
   count, and only the market dates of names on the shopping list. Those bind every step that calls
   for them, whatever is in stock.
 - **A step starts** on its earliest day if it goes into no other. Otherwise it starts on the last
-  working day, within its own market dates, that has it ready for every step that calls for it.
+  working day, within its own market dates, that has it ready for every step that calls for it, even
+  if some is also wanted for the shelf.
 - **Purchases** follow the stock, which goes to the earliest days first. A name with market dates is
   bought day by day, just what that day's steps lack. Anything else is bought all at once, on the
   first day that lacks some. Each line of the shopping list is treated separately, in its own unit,
   and each purchase is rounded up unless `--exact` is given.
 - **Packets** are whole on each day too. What one day's packets have to spare goes to later days, so
   a name with market dates is only bought again when that runs out.
-- **Beware that the rest of a packet is taken to keep,** even if it's fresh, and no note says so. If
-  figs come in 5 kg, and 1 kg is needed on 4 September and 2 kg on 30 October, they're all bought on
-  4 September. For something that would spoil, give market dates and no packet.
-- **Mistakes** include a step whose earliest day is after one of its markets ends, a step that would
-  be ready after 9999-12-31, and market dates for something with a recipe. There's one `from`, one
-  `on` at most, and no second `takes` for a recipe or market line for a name. A market name that no
-  recipe mentions gets a note.
 - **Without a `calendar`,** there are no dates on the page and no notes on them, but badly written
   `takes` and `market` lines are still mistakes.
+
+## Notes on the page
+
+A note never changes the plan. There's one for each of these:
+
+- **Stock would have helped,** but doesn't convert to what's needed.
+- **A preparation needn't be made,** because the stock covers it.
+- **No recipe mentions a name** that has stock, a conversion, market dates or a packet. Recipes that
+  aren't made this year count too.
+- **A line on the shopping list doesn't convert** to its name's packet.
+- **A name on the shopping list nearly matches a recipe's.** A misspelled preparation has no recipe,
+  so it lands on the list in place of its ingredients. Each name there is compared with every
+  recipe's, made or not, by its letters and digits alone, ignoring case, accents and vowel marks.
+  They nearly match if they're then the same. If the recipe's name has five or more letters and
+  digits, they also do if one is added, dropped or changed, or two neighbors are swapped. A name
+  gets one note, for the recipe that sorts first.
+
+## Mistakes
+
+A mistake in a file stops the plan. The command names its line, and exits with 1. It exits with 2
+for a wrong command line or a file that can't be read, and with 3 if the output couldn't be written.
+Besides a line that can't be understood, the mistakes include these:
+
+- **An amount is partly in words,** so only its figures would be scaled. It's found by one of these
+  joining words as a whole word of the unit, in any case, stretched or not, and with or without
+  Arabic vowel marks: `and`, `plus`, `minus`, `or`, `et`, `و`, `ونص`, `ونصف`, `وربع`, `وثلث`. Names
+  and methods may have them.
+- **A packet** is zero, is a name's second, or is for something with a recipe.
+- **A step can't be put on the calendar,** because its earliest day is after one of its markets
+  ends, or it would be ready after 9999-12-31.
+- **The dates don't make sense.** A calendar has one `from`, and one `on` at most. A recipe can't
+  have a second `takes`, nor a name a second market line, nor something with a recipe any market
+  dates.
+- **A digit comes straight after a comment's `#`,** in any script. Write a grade with no space
+  before it, as in `bulgur#2`, and a comment with a space after it, as in `# 2 jars`.
+- **A heading is commented out, and its lines aren't,** so they'd join the section above. That's a
+  comment at the margin which, without its leading `#` signs and spaces, would be a `want`, `stock`,
+  `conversions`, `packets`, `calendar` or `market` heading, when the next line that's neither blank
+  nor a comment is indented.
+- **A nested preparation's first line is commented out,** so its recipe would go to the ingredient
+  above. A line with only a comment, between an ingredient and the first line under it, has to be
+  indented further than that ingredient. Any other comment is allowed, such as one ingredient
+  commented out at the margin.
+
+## Limits
+
+In these cases the page may not be what you meant, and it often gives no warning.
+
+### Amounts and units
+
+- A point is always a decimal point, so `1.500 g` is 1.5 g.
+- Wording that has none of the joining words is taken for a unit. Twice `1 kg less a spoon` is
+  `2 kg less a spoon`, and `1 كيلو إلا ربع` and `1 كيلو وثلثين` go wrong likewise.
+- Arabic names of units, such as `كيلو`, are units of their own. They need a conversion for each
+  ingredient, such as `sugar: 1 كيلو = 1 kg`.
+- Without a packet, a total can take its stock's unit. If 2 cups of sugar are needed and 1 tsp is in
+  stock, the list says 95 tsp.
+
+### Files
+
+- A copy of a stock file counts again. Only the same file named twice is refused.
+- A file that's cut short in an amount is still read. `sugar: 700 g` cut to `sugar: 70` is a count.
+- The rule on headings that are commented out misses a heading that's deleted, one with a space
+  before its `#`, one with more words, as in `# packets for later`, and `# recipe NAME`. The lines
+  under it are then read as part of the section above.
+- The rule on nested preparations misses a first line that's deleted, or whose `#` is typed further
+  in. Nor does it apply if the ingredient above has lines of its own. The stray lines are then
+  refused for bringing a second `makes`, but if that's commented out too, they join the recipe
+  above.
+
+### Misspellings
+
+- Two slips in a preparation's name (`peper past`), or one in a short name (`jem` for `jam`), get no
+  note. A different thing (`brine 3` beside `brine 1`) may get one.
+- A recipe that isn't made can hide a misspelling from the notes on markets and packets. If this
+  year's recipe says `fig` and another says `figs`, then market dates and a packet for `figs` do
+  nothing, and get no note.
+
+### Packets and dates
+
+- A packet of `1 kg bag` is in a unit of its own, so it doesn't count for sugar by weight. Nor does
+  a packet of `1 can` count for a recipe in `cans`. Both get a note.
+- The rest of a packet is taken to keep, even if it's fresh, and no note says so. If figs come in
+  5 kg, and 1 kg is needed on 4 September and 2 kg on 30 October, they're all bought on 4 September.
+  For something that would spoil, give market dates and no packet.
+- A step waits for a preparation that's made this year, even if the stock covers that step. If one
+  of its markets ends meanwhile, the season is refused.
 
 ## What's proved, and what's tested
 
@@ -251,15 +317,15 @@ Finding each thing's needs and its packet, and passing its purchases on to be ro
 packet, are only tested. Every run checks that a thing's purchases, before they're rounded for
 printing, add up to exactly its amount on the list.
 
-Also proved: multiplying and dividing fractions is exact, and rounding one up, down or to the
-nearest gives the right neighbor. The proofs rely on the claims of Stet's libraries for big numbers
-and graphs.
+It's also proved that multiplying and dividing fractions is exact, and that rounding one up, down or
+to the nearest gives the right neighbor. The proofs rely on the claims of Stet's libraries for big
+numbers and graphs.
 
 It isn't proved that good files always get a plan or a calendar. The program also checks some of its
 own arithmetic on every run, such as that a thing's amounts convert to each other, and would stop
 with no plan if a check failed.
 
-Only tested:
+These are only tested:
 
 - **Reading the files.** That covers their lines, numbers and dates, which recipe a line belongs to,
   which names match, and each unit's spellings, measure and size.
@@ -282,4 +348,5 @@ recipes, each with its own purchase.
 
 Generated calendars are compared with a model that tries every day, and are cooked from day by day.
 Their pages are also compared with those for no dates, to see that nothing else changes. Another
-script puts 100,000 recipes on a calendar, and a third gives them packets.
+script puts 100,000 recipes on a calendar, and a third gives them packets. A fourth runs the
+examples on this page.

@@ -39,7 +39,7 @@ fi
 expect_exit 0 "$PROGRAM" --help
 expect_text out usage
 
-# The example that README.md runs.
+# The larger example that README.md names.
 here=$(dirname "$0")
 expect_exit 0 "$PROGRAM" "$here/../example/recipes.txt" "$here/../example/this-fall.txt"
 diff "$here/example.out" out
