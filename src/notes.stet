@@ -117,6 +117,7 @@ fn on_unmentioned(names: [Name], detail: Str, book: Book) -> List<Text> {
   })
 }
 
+// These are the lines on the shopping list that don't convert to their name's packet.
 fn on_unconverted_lines(book: Book, plan: Plan) -> List<Text> {
   unconverted_names(book, plan).values().map(name => unconverted_note(name))
 }

@@ -1,9 +1,9 @@
 // Buying in whole packets. The notes on them are tested in notes.tests, and each day's share of
 // them in purchases.tests.
 import server/scenarios
+import ./calendar_model { Dates }
 import ./helpers { balances_of, page_of, rows_under }
 import ./main { expect_mistake, expect_page }
-import ./calendar_model { Dates }
 import ./page_reader { add_row, lower_rows, number }
 import ./season_model { Pantry, Season }
 

@@ -1,6 +1,6 @@
 // Reads a page that `--exact` printed back into the models' terms.
-import ./helpers { rows_under }
 import ./calendar_model { Workday }
+import ./helpers { rows_under }
 import ./season_model { Pantry, Scoop, Thing, thing_named }
 
 pub fn number(text: Str) -> Int { text.to_int() else panic("`{text}` isn't a number") }

@@ -1,5 +1,5 @@
-import ./helpers { book_of, complaint, page_of, sections_of }
 import ./calendar_model { Dates, Diary, Workday, heading_of, horizon, variations }
+import ./helpers { book_of, complaint, page_of, sections_of }
 import ./page_reader { add_row, lower_rows, steps_on, workdays_on }
 import ./season_model { Pantry, Season, Thing, thing_named }
 import ./wording { Style }
